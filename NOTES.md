@@ -1,0 +1,22 @@
+# Notes
+
+## Open questions
+
+- **Is this the real file format?** The spec gives none and came with no sample files, so the
+  storage module defines one. If the desk's files differ, `src/slots.stet` and `src/blocks.stet`
+  have to follow. The format's note checksum matters most. Without one, no reader could tell that a
+  chain which looks sound has been refilled with someone else's text of the same length.
+- **Should a deleted contact's leftover note be set aside?** An interrupted deletion leaves its
+  blocks orphaned. The spec asks both that orphaned text is set aside and that deleted contacts stay
+  deleted. For now the text is set aside, with nothing that says whose it was.
+- **Should what survives of a damaged note be exported with its contact?** For now it isn't, since
+  the checksum can't vouch for part of a note. It's set aside for a person to read.
+
+## Rules that must always hold
+
+1. Every block is classed as exactly one of used, free, orphaned or disputed.
+2. Disputed text is never exported as someone's note.
+3. Deleted contacts stay deleted, and every other readable contact is exported once.
+4. Undamaged notes match the old reader's, character for character.
+5. No text is lost: each block that isn't free is in one exported note, or is set aside once.
+6. The two files that are read never change, and an export appears whole or not at all.
