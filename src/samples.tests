@@ -1,0 +1,26 @@
+// Builds files by hand, so that a test can give them any damage it likes.
+import crc
+
+pub const no_block: u32 = 0xffff_ffff
+
+pub fn padded(bytes: [u8], size: Size) -> List<u8> {
+  var result = copy bytes
+  result.grow_to(size, 0)
+  result
+}
+
+// The slot records the size and checksum of `note`, whatever the blocks hold.
+pub fn slot_bytes(status: u8, name: [u8], first_block: u32, note: [u8]) -> List<u8> {
+  var bytes = padded(name, 189)
+  bytes.put_le32(first_block)
+  bytes.put_le16(u16(note.size))
+  bytes.put_le32(crc.crc32(0, note))
+  bytes.push(status)
+  bytes
+}
+
+pub fn contacts_file(slots: [List<u8>]) -> List<u8> {
+  var bytes = copy "CONTACT1".bytes
+  for slot in slots { bytes.extend(slot) }
+  bytes
+}
