@@ -24,3 +24,18 @@ pub fn contacts_file(slots: [List<u8>]) -> List<u8> {
   for slot in slots { bytes.extend(slot) }
   bytes
 }
+
+pub fn block_bytes(next: u32, text: [u8]) -> List<u8> {
+  var bytes = List<u8>()
+  bytes.put_le32(next)
+  bytes.put_le16(u16(text.size))
+  bytes.extend(padded(text, 122))
+  bytes
+}
+
+pub fn notes_file(first_free: u32, blocks: [List<u8>]) -> List<u8> {
+  var bytes = copy "NOTEBLK1".bytes
+  bytes.put_le32(first_free)
+  for block in blocks { bytes.extend(block) }
+  bytes
+}

@@ -1,0 +1,93 @@
+// Reads the notes file, and follows its chains. legacy/contact_store.py describes the format.
+
+const magic = "NOTEBLK1"
+const header_size = 12
+const block_size = 128
+const text_offset = 6
+const no_block = 0xffff_ffff
+pub const capacity = 122
+
+pub data NotesFile { first_free: u32, blocks: List<Block> }
+pub data Block { next: u32, text: List<u8> }
+
+// Why a chain goes no further.
+pub type Ending = end_mark | missing_block | loops | at_limit
+
+pub data Chain { blocks: List<Size>, ending: Ending }
+
+pub data NotANotesFile {}
+
+// A last block that the file ends inside is included, with as much of its text as is there.
+pub fn parse(file: [u8]) -> NotesFile {
+  claim succeeds == (file.starts_with(magic) and file.size >= 12)
+  claim if succeeds { result.blocks.size == (file.size - 12).ceil_div(128) }
+
+  if not file.starts_with(magic) { fail NotANotesFile {} }
+  first_free = file.le32(magic.size) else fail NotANotesFile {}
+  blocks = List.filled_by((file.size - header_size).ceil_div(block_size), number => {
+    parse_block(file[header_size + number * block_size..].first_items(block_size))
+  })
+
+  NotesFile { first_free, blocks }
+}
+
+fn parse_block(bytes: [u8]) -> Block {
+  (some(next), some(size)) = (bytes.le32(0), bytes.le16(4))
+    else return Block { next: no_block, text: [] }
+
+  Block { next, text: copy bytes[text_offset..].first_items(size) }
+}
+
+// Returns the blocks that the links from `first` lead through, each once, and at most `limit`.
+pub fn follow(blocks: [Block], first: u32, limit: Size) -> Chain {
+  claim is_chain(blocks, first, limit, result.blocks)
+  claim terminates
+
+  var chain = List<Size>(), seen = Set<Size>(), link = first
+  loop {
+    invariant is_path(blocks, first, chain) and chain.size <= limit
+    invariant link == link_after(blocks, first, chain)
+    invariant every number: Size { seen.has(number) == chain.has(number) }
+    decreases limit - chain.size
+
+    if link == no_block { return Chain { blocks: chain, ending: :end_mark } }
+    if link >= blocks.size { return Chain { blocks: chain, ending: :missing_block } }
+    if seen.has(link) { return Chain { blocks: chain, ending: :loops } }
+    if chain.size == limit { return Chain { blocks: chain, ending: :at_limit } }
+    seen.add(link)
+    chain.push(link)
+    link = blocks[link].next
+  }
+}
+
+// A chain is a path that stops only when it has to.
+pub spec fn is_chain(blocks: [Block], first: u32, limit: Int, chain: [Size]) -> Bool {
+  link = link_after(blocks, first, chain)
+  is_path(blocks, first, chain)
+    and chain.size <= limit
+    and (chain.size == limit or link == no_block or link >= blocks.size or chain.has(link))
+}
+
+// A path starts at `first` and follows the links, through blocks that exist, without repeating one.
+spec fn is_path(blocks: [Block], first: u32, path: [Size]) -> Bool {
+  every step, number in path {
+    number < blocks.size
+      and number == if step == 0 { Int(first) } else { link_from(blocks, path[step - 1]) }
+      and every earlier in 0..step { path[earlier] != number }
+  }
+}
+
+spec fn link_after(blocks: [Block], first: u32, path: [Size]) -> Int {
+  if path.is_empty() { Int(first) } else { link_from(blocks, path[path.size - 1]) }
+}
+
+spec fn link_from(blocks: [Block], number: Int) -> Int {
+  if 0 <= number < blocks.size { Int(blocks[number].next) } else { no_block }
+}
+
+// Joins bytes and not text, since a character may be split between two blocks.
+pub fn joined_text(blocks: [Block], numbers: [Size]) -> List<u8> {
+  require every number in numbers { number < blocks.size }
+
+  numbers.flat_map(number => copy blocks[number].text)
+}
