@@ -1,0 +1,104 @@
+// Checks every live contact's chain against the others and the free list.
+import ./blocks { Block, Chain, NotesFile }
+import ./slots { Slot }
+
+pub type Class = used | free | orphaned | disputed
+
+pub type Audit {
+  pub readonly slots: List<Slot>,
+  pub readonly notes: NotesFile,
+  pub readonly free_list: Chain,
+  pub readonly chains: List<Chain>,          // one for each slot
+  pub readonly claimants: List<List<Size>>,  // for each block, the slots whose chains include it
+  pub readonly classes: List<Class>,         // one for each block
+}
+  claim blocks.is_chain(@notes.blocks, @notes.first_free, @notes.blocks.size, @free_list.blocks)
+  claim @chains.size == @slots.size
+  claim every number, slot in @slots { is_chain_of(slot, @notes.blocks, @chains[number].blocks) }
+  claim @claimants.size == @notes.blocks.size
+
+  // **Every block has exactly one class,** which depends only on the chains that include it.
+  claim @classes.size == @notes.blocks.size
+  claim every block, class in @classes {
+    fits(class, @chains.count(chain => chain.blocks.has(block)), @free_list.blocks.has(block))
+  }
+
+spec fn fits(class: Class, owners: Int, is_listed_free: Bool) -> Bool {
+  match class {
+    :used => owners == 1 and not is_listed_free
+    :free => owners == 0 and is_listed_free
+    :orphaned => owners == 0 and not is_listed_free
+    :disputed => owners >= 2 or (owners >= 1 and is_listed_free)
+  }
+}
+
+spec fn is_chain_of(slot: Slot, all_blocks: [Block], chain: [Size]) -> Bool {
+  :live(contact) = slot else return chain.is_empty()
+  blocks.is_chain(all_blocks, contact.note.first_block, (contact.note.size + 121) / 122, chain)
+}
+
+pub fn Audit.new(take slots: List<Slot>, take notes: NotesFile) -> Audit {
+  claim result.slots == old slots and result.notes == old notes
+  claim terminates
+
+  block_count = notes.blocks.size
+  free_list = blocks.follow(notes.blocks, notes.first_free, block_count)
+  chains = slots.map(slot => chain_of(slot, notes.blocks))
+  claimants = find_claimants(chains, block_count)
+  listed_free = Set.of(free_list.blocks)
+  classes = List.filled_by(block_count, block => {
+    classify(claimants[block].size, listed_free.has(block))
+  })
+
+  Audit { slots, notes, free_list, chains, claimants, classes }
+}
+
+// A contact claims only as many blocks as its note needs. Freeing a note links its last block to
+// the free list, so a stale chain that was followed to its end would dispute every free block.
+fn chain_of(slot: Slot, all_blocks: [Block]) -> Chain {
+  claim is_chain_of(slot, all_blocks, result.blocks)
+
+  :live(contact) = slot else return Chain { blocks: [], ending: :end_mark }
+  blocks_needed = Int(contact.note.size).ceil_div(blocks.capacity)
+  blocks.follow(all_blocks, contact.note.first_block, blocks_needed)
+}
+
+fn find_claimants(chains: [Chain], block_count: Size) -> List<List<Size>> {
+  proved require every chain in chains {
+    every step, block in chain.blocks {
+      block < block_count and every earlier in 0..step { chain.blocks[earlier] != block }
+    }
+  }
+
+  claim result.size == block_count
+  claim every block, found in result {
+    found.size == chains.count(chain => chain.blocks.has(block))
+  }
+
+  var claimants = List.filled(block_count, List<Size>())
+  for slot, chain in chains {
+    invariant claimants.size == block_count
+    invariant every block, found in claimants {
+      found.size == chains[..slot].count(other => other.blocks.has(block))
+    }
+
+    spec before = claimants
+    for step, claimed in chain.blocks {
+      invariant claimants.size == block_count
+      invariant every block, found in claimants {
+        found.size == before[block].size + if chain.blocks[..step].has(block) { 1 } else { 0 }
+      }
+
+      claimants[claimed].push(slot)
+    }
+  }
+
+  claimants
+}
+
+table classify(claimant_count: Size, is_listed_free: Bool) -> Class {
+  0 | false => :orphaned
+  0 | true  => :free
+  1 | false => :used
+  _ | _     => :disputed
+}

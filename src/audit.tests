@@ -1,0 +1,55 @@
+import ./samples { block_bytes, contacts_file, no_block, notes_file, slot_bytes }
+
+fn audit_of(slot_list: [List<u8>], first_free: u32, block_list: [List<u8>]) -> Audit {
+  Audit(slots.parse(contacts_file(slot_list)), blocks.parse(notes_file(first_free, block_list)))
+}
+
+fn live(first_block: u32, note: [u8]) -> List<u8> { slot_bytes('L', "Ann", first_block, note) }
+
+fn last(text: [u8]) -> List<u8> { block_bytes(no_block, text) }
+
+const full = "x".repeat(122)
+
+test "blocks are used, free, orphaned or disputed" {
+  audit = audit_of([live(0, "a"), live(3, "d"), live(3, "d")], 1, [
+    last("a"),
+    last("b"),
+    last("c"),
+    last("d"),
+  ])
+
+  expect audit.classes == [:used, :free, :orphaned, :disputed]
+  expect audit.claimants == [[0], [], [], [1, 2]]
+}
+
+test "a block that's both in a note and on the free list is disputed" {
+  expect audit_of([live(0, "a")], 0, [last("a")]).classes == [:disputed]
+}
+
+test "chains that merge are disputed from where they meet" {
+  audit = audit_of([live(0, full + "a"), live(1, full + "a")], no_block, [
+    block_bytes(2, full),
+    block_bytes(2, full),
+    last("a"),
+  ])
+
+  expect audit.classes == [:used, :used, :disputed]
+}
+
+test "a deleted or unreadable slot claims nothing" {
+  stale = slot_bytes(each('D', '?'), "Bob", 0, full + "b")
+  audit = audit_of([live(0, "a"), stale], no_block, [block_bytes(1, "a"), last("b")])
+  expect audit.classes == [:used, :orphaned]
+}
+
+test "a chain that runs on past its note doesn't claim the free list" {
+  expect audit_of([live(0, "a")], 1, [block_bytes(1, "a"), last("b")]).classes == [:used, :free]
+}
+
+test "a chain that loops doesn't dispute with itself" {
+  audit = audit_of([live(0, full + full)], 1, [block_bytes(0, full), block_bytes(1, "")])
+  expect audit.classes == [:used, :free]
+  expect audit.free_list.ending == :loops
+}
+
+expect audit_of([], no_block, []).classes == []
