@@ -1,14 +1,4 @@
-import ./samples { block_bytes, contacts_file, no_block, notes_file, slot_bytes }
-
-fn audit_of(slot_list: [List<u8>], first_free: u32, block_list: [List<u8>]) -> Audit {
-  Audit(slots.parse(contacts_file(slot_list)), blocks.parse(notes_file(first_free, block_list)))
-}
-
-fn live(first_block: u32, note: [u8]) -> List<u8> { slot_bytes('L', "Ann", first_block, note) }
-
-fn last(text: [u8]) -> List<u8> { block_bytes(no_block, text) }
-
-const full = "x".repeat(122)
+import ./samples { audit_of, block_bytes, full, last, live, no_block, slot_bytes }
 
 test "blocks are used, free, orphaned or disputed" {
   audit = audit_of([live(0, "a"), live(3, "d"), live(3, "d")], 1, [

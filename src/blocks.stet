@@ -88,6 +88,11 @@ spec fn link_from(blocks: [Block], number: Int) -> Int {
 // Joins bytes and not text, since a character may be split between two blocks.
 pub fn joined_text(blocks: [Block], numbers: [Size]) -> List<u8> {
   require every number in numbers { number < blocks.size }
+  claim result == text_of(blocks, numbers)
 
   numbers.flat_map(number => copy blocks[number].text)
+}
+
+pub spec fn text_of(blocks: [Block], numbers: [Size]) -> [u8] {
+  numbers.flat_map(number => if number < blocks.size { blocks[number].text } else { [] })
 }

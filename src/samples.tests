@@ -1,7 +1,11 @@
 // Builds files by hand, so that a test can give them any damage it likes.
 import crc
+import ./audit { Audit }
+import ./blocks
+import ./slots
 
 pub const no_block: u32 = 0xffff_ffff
+pub const full = "x".repeat(122)  // the text of a full block
 
 pub fn padded(bytes: [u8], size: Size) -> List<u8> {
   var result = copy bytes
@@ -39,3 +43,11 @@ pub fn notes_file(first_free: u32, blocks: [List<u8>]) -> List<u8> {
   for block in blocks { bytes.extend(block) }
   bytes
 }
+
+pub fn audit_of(slot_list: [List<u8>], first_free: u32, block_list: [List<u8>]) -> Audit {
+  Audit(slots.parse(contacts_file(slot_list)), blocks.parse(notes_file(first_free, block_list)))
+}
+
+pub fn live(first_block: u32, note: [u8]) -> List<u8> { slot_bytes('L', "Ann", first_block, note) }
+
+pub fn last(text: [u8]) -> List<u8> { block_bytes(no_block, text) }

@@ -1,0 +1,90 @@
+// Decides which contacts are exported, and which of them get their note.
+import crc
+import ./audit { Audit }
+import ./blocks
+import ./slots { Details, NoteLink }
+
+pub data Entry { slot: Size, details: Details, note: Note }
+
+pub type Note = undamaged(Text) | withheld(Damage)
+
+// If a note has several kinds of damage, it's given the first.
+pub type Damage =
+  | disputed     // another chain, or the free list, has one of its blocks
+  | loops        // its chain comes back to one of its own blocks
+  | cut_short    // its chain holds less text than was saved
+  | overwritten  // its chain holds other text than was saved
+
+pub fn list(audit: Audit) -> List<Entry> {
+  // **Deleted contacts stay deleted,** and each entry has its own slot's details.
+  claim every entry in result { is_right(audit, entry) }
+
+  // Every live contact is listed, once and in order.
+  claim every number, slot in audit.slots {
+    if slot is :live(_) { result.any(entry => entry.slot == number) }
+  }
+
+  claim every at in 1..result.size { result[at - 1].slot < result[at].slot }
+
+  var entries = List<Entry>()
+  for number, slot in audit.slots {
+    invariant every entry in entries { entry.slot < number and is_right(audit, entry) }
+    invariant every at in 1..entries.size { entries[at - 1].slot < entries[at].slot }
+    invariant every done in 0..number {
+      if audit.slots[done] is :live(_) { entries.any(entry => entry.slot == done) }
+    }
+
+    :live(contact) = slot else continue
+    note = read_note(audit, number, contact.note)
+    entries.push(Entry { slot: number, details: contact.details, note })
+  }
+
+  entries
+}
+
+spec fn is_right(audit: Audit, entry: Entry) -> Bool {
+  some(:live(contact)) = audit.slots.get(entry.slot) else return false
+  entry.details == contact.details and is_right_note(audit, entry.slot, contact.note, entry.note)
+}
+
+// **Disputed text is never exported as someone's note.** Nor is a sound note ever withheld.
+spec fn is_right_note(audit: Audit, slot: Size, link: NoteLink, note: Note) -> Bool {
+  chain = audit.chains.get(slot) else return false
+  bytes = blocks.text_of(audit.notes.blocks, chain.blocks)
+  is_sound = (every block in chain.blocks { is_only_in(audit, slot, block) })
+    and bytes.size == link.size
+    and crc.crc32(0, bytes) == link.checksum
+    and bytes.utf8() is not none
+
+  match note {
+    :undamaged(text) => is_sound and text.bytes == bytes
+    :withheld(_) => not is_sound
+  }
+}
+
+// This doesn't look at the block's class, so it would catch a mistake in the rule for classes.
+spec fn is_only_in(audit: Audit, slot: Size, block: Size) -> Bool {
+  not audit.free_list.blocks.has(block) and every other, chain in audit.chains {
+    if chain.blocks.has(block) { other == slot }
+  }
+}
+
+fn read_note(audit: Audit, slot: Size, link: NoteLink) -> Note {
+  proved require slot < audit.slots.size
+  claim is_right_note(audit, slot, link, result)
+
+  chain = audit.chains[slot]
+  if chain.blocks.any(block => audit.classes[block] is :disputed) { return :withheld(:disputed) }
+
+  bytes = blocks.joined_text(audit.notes.blocks, chain.blocks)
+  if bytes.size < link.size {
+    return :withheld(if chain.ending is :loops { :loops } else { :cut_short })
+  }
+
+  // A stale chain can look sound and yet hold someone else's text. Only the checksum shows that.
+  if bytes.size > link.size or crc.crc32(0, bytes) != link.checksum {
+    return :withheld(:overwritten)
+  }
+
+  :undamaged(bytes.utf8() else return :withheld(:overwritten))
+}
