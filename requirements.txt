@@ -1,0 +1,1 @@
+# files: legacy/contact_store.py
