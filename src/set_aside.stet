@@ -1,0 +1,122 @@
+// Gathers the text that's neither free nor in an exported note, for a person to read.
+import ./audit { Audit }
+import ./blocks
+import ./entries { Entry }
+
+// Block numbers in reading order. A piece's blocks have the same class and the same claimants.
+pub data Piece { blocks: List<Size> }
+
+pub fn pieces(audit: Audit, all_entries: [Entry]) -> List<Piece> {
+  require every entry in all_entries { entry.slot < audit.slots.size }
+
+  // **No text is lost or repeated,** and what's free or exported isn't set aside.
+  claim every block, class in audit.classes {
+    is_wanted = class is not :free and not all_entries.any(entry => exports(audit, entry, block))
+    result.count(piece => piece.blocks.has(block)) == if is_wanted { 1 } else { 0 }
+  }
+
+  exported = exported_blocks(audit, all_entries)
+  wanted = List.filled_by(audit.classes.size, block => {
+    audit.classes[block] is not :free and not exported.has(block)
+  })
+
+  group(wanted, List.filled_by(wanted.size, block => continuation(audit, block)))
+}
+
+spec fn exports(audit: Audit, entry: Entry, block: Size) -> Bool {
+  entry.note is :undamaged(_)
+    and audit.chains.get(entry.slot) is some(chain)
+    and chain.blocks.has(block)
+}
+
+fn exported_blocks(audit: Audit, all_entries: [Entry]) -> Set<Size> {
+  require every entry in all_entries { entry.slot < audit.slots.size }
+  claim every block: Size {
+    result.has(block) == all_entries.any(entry => exports(audit, entry, block))
+  }
+
+  var exported = Set<Size>()
+  for at, entry in all_entries {
+    invariant every block: Size {
+      exported.has(block) == all_entries[..at].any(done => exports(audit, done, block))
+    }
+
+    if entry.note is :undamaged(_) { exported.extend(audit.chains[entry.slot].blocks) }
+  }
+
+  exported
+}
+
+// Returns the block that carries on this one's text, if they belong in one piece. A block that
+// isn't full ended a note, whatever it links to now.
+fn continuation(audit: Audit, number: Size) -> Size? {
+  require number < audit.classes.size
+
+  block = audit.notes.blocks[number]
+  if block.text.size < blocks.capacity or block.next >= audit.classes.size { return none }
+  if audit.classes[block.next] != audit.classes[number] { return none }
+  if audit.claimants[block.next] != audit.claimants[number] { return none }
+  block.next
+}
+
+fn group(wanted: [Bool], continuations: [Size?]) -> List<Piece> {
+  require continuations.size == wanted.size
+  claim every block, is_wanted in wanted {
+    result.count(piece => piece.blocks.has(block)) == if is_wanted { 1 } else { 0 }
+  }
+
+  var continued = Set<Size>()
+  for block, next in continuations {
+    if wanted[block] and next is some(number) { continued.add(number) }
+  }
+
+  // Pieces start where nothing leads in. What's left after those is in loops, and starts anywhere.
+  var starts = List.filled_by(wanted.size, block => block).filter(block => not continued.has(block))
+  starts.extend(List.filled_by(wanted.size, block => block))
+
+  var pending = copy wanted, found = List<Piece>()
+  for at, start in starts {
+    invariant pending.size == wanted.size
+    invariant every done in starts[..at] { done < pending.size and not pending[done] }
+    invariant every block, is_wanted in wanted {
+      (is_wanted or not pending[block])
+        and found.count(piece => piece.blocks.has(block))
+          == if is_wanted and not pending[block] { 1 } else { 0 }
+    }
+
+    if pending[start] { found.push(take_piece(edit pending, continuations, start)) }
+  }
+
+  found
+}
+
+// Follows the text from `start` for as long as its blocks are pending, and ticks them off.
+fn take_piece(edit pending: [Bool], continuations: [Size?], start: Size) -> Piece {
+  require continuations.size == pending.size and start < pending.size
+  claim not pending[start]
+  claim every block in 0..pending.size {
+    if result.blocks.has(block) {
+      (old pending)[block] and not pending[block]
+    } else {
+      pending[block] == (old pending)[block]
+    }
+  }
+
+  var taken = List<Size>(), next: Size? = start
+  while next is some(number) and pending[number] {
+    invariant next == start or not pending[start]
+    invariant every block in 0..pending.size {
+      if taken.has(block) {
+        (old pending)[block] and not pending[block]
+      } else {
+        pending[block] == (old pending)[block]
+      }
+    }
+
+    pending[number] = false
+    taken.push(number)
+    next = continuations[number]
+  }
+
+  Piece { blocks: taken }
+}
