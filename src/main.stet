@@ -83,7 +83,7 @@ fn run(options: Options) -> Outcome {
     }
   }
 
-  save(options.out.path(), report.files(all_entries))
+  save(options.out.path(), report.files(audit, all_entries))
   Console.print(report.summary(audit, all_entries))
   if report.has_damage(audit, all_entries) { :damage_found } else { :clean }
 }

@@ -34,6 +34,7 @@ test "sound files are exported" with scenarios {
       + `"note":"Zoë\r\n","note_damage":null}`
 
     expect read_file("export/contacts.json") == "[\n{ann}\n]\n"
+    expect read_file("export/set-aside.json") == "[]\n"
   })
 }
 
@@ -44,6 +45,40 @@ test "a contact with a disputed note is exported without it" with scenarios {
       + `"note":null,"note_damage":"disputed"}`
 
     expect read_file("export/contacts.json") == "[\n{ann}\n]\n"
+  })
+}
+
+test "damaged text is set aside, and every block is listed under its class" with scenarios {
+  contacts = contacts_file([
+    live(0, "shared"),
+    live(0, "shared"),
+    live(1, "cut short"),
+    slot_bytes('D', "Bob", 2, "left behind"),
+    padded("Cy", 9),
+  ])
+
+  notes = notes_file(4, [
+    last("shared"),
+    last("cut"),
+    last("left behind"),
+    last("€!".bytes[2..]),
+    last("freed"),
+  ])
+
+  pieces = [
+    `{"class":"disputed","claimed_by":[0,1],"blocks":[0],"text":"shared"}`,
+    `{"class":"used","claimed_by":[2],"blocks":[1],"text":"cut"}`,
+    `{"class":"orphaned","claimed_by":[],"blocks":[2],"text":"left behind"}`,
+    `{"class":"orphaned","claimed_by":[],"blocks":[3],"text":"�!","hex":"ac21"}`,
+  ]
+
+  classes = `{"used":[1],"free":[4],"orphaned":[2,3],"disputed":[0],`
+    + `"free_list_ending":"end_mark","unreadable_slots":[4]}`
+
+  with_files(contacts, notes, () => {
+    expect run_command(command).exit_code == 1
+    expect read_file("export/set-aside.json") == "[\n{pieces.join(",\n")}\n]\n"
+    expect read_file("export/audit.json") == classes + "\n"
   })
 }
 

@@ -1,7 +1,10 @@
 // Turns what the audit found into the export's files and a summary.
+import codec
 import json { Json }
 import ./audit { Audit, Class }
+import ./blocks
 import ./entries { Entry }
+import ./set_aside { Piece }
 
 data ContactRow {
   slot: Size,
@@ -15,9 +18,36 @@ data ContactRow {
 
 ContactRow is Json { writes_null = true }
 
+data PieceRow {
+  class: Text,
+  claimed_by: List<Size>,
+  blocks: List<Size>,
+  text: Text,
+  hex: Text?,  // the exact bytes, if they aren't valid UTF-8
+}
+
+PieceRow is Json
+
+data AuditRow {
+  used: List<Size>,
+  free: List<Size>,
+  orphaned: List<Size>,
+  disputed: List<Size>,
+  free_list_ending: Text,
+  unreadable_slots: List<Size>,
+}
+
+AuditRow is Json
+
 // Each file is a name and its contents.
-pub fn files(all_entries: [Entry]) -> List<(Text, Text)> {
-  [("contacts.json", one_per_line(all_entries.map(entry => json.encode(contact_row(entry)))))]
+pub fn files(audit: Audit, all_entries: [Entry]) -> List<(Text, Text)> {
+  contacts = all_entries.map(entry => json.encode(contact_row(entry)))
+  pieces = set_aside.pieces(audit, all_entries).map(piece => json.encode(piece_row(audit, piece)))
+  [
+    ("contacts.json", one_per_line(contacts)),
+    ("set-aside.json", one_per_line(pieces)),
+    ("audit.json", json.encode(audit_row(audit)) + "\n"),
+  ]
 }
 
 fn contact_row(entry: Entry) -> ContactRow {
@@ -31,6 +61,38 @@ fn contact_row(entry: Entry) -> ContactRow {
     note: if entry.note is :undamaged(text) { text } else { none },
     note_damage: if entry.note is :withheld(damage) { damage.name } else { none },
   }
+}
+
+fn piece_row(audit: Audit, piece: Piece) -> PieceRow {
+  first = piece.blocks[0]
+  bytes = blocks.joined_text(audit.notes.blocks, piece.blocks)
+  PieceRow {
+    class: audit.classes[first].name,
+    claimed_by: audit.claimants[first],
+    blocks: piece.blocks,
+    text: bytes.utf8_lossy(),
+    hex: if bytes.utf8() is none { codec.hex(bytes) } else { none },
+  }
+}
+
+fn audit_row(audit: Audit) -> AuditRow {
+  AuditRow {
+    used: positions_of(audit.classes, :used),
+    free: positions_of(audit.classes, :free),
+    orphaned: positions_of(audit.classes, :orphaned),
+    disputed: positions_of(audit.classes, :disputed),
+    free_list_ending: audit.free_list.ending.name,
+    unreadable_slots: positions_of(audit.slots, :unreadable),
+  }
+}
+
+fn positions_of<T: Equal>(items: [T], wanted: T) -> List<Size> {
+  var positions = List<Size>()
+  for at, item in items {
+    if item == wanted { positions.push(at) }
+  }
+
+  positions
 }
 
 fn one_per_line(items: [Text]) -> Text {
