@@ -1,15 +1,25 @@
 #!/bin/sh
-# Runs the built program, $PROGRAM, on files that the old storage module wrote.
+# Runs the built program, $PROGRAM, on the sample in README.md.
 set -eu
-legacy="$(dirname "$0")/../legacy"
 
-PYTHONPATH="$legacy" python3 -B - <<'PYTHON'
-from contact_store import Contact, open_store
-with open_store("contacts", "notes", create=True) as store:
-    store.add(Contact("Ann", note="Call on Monday."))
-PYTHON
+python3 -B "$(dirname "$0")/../legacy/make_sample.py" contacts notes
+code=0
+"$PROGRAM" contacts notes --out export > summary || code=$?
+test "$code" = 1
 
-"$PROGRAM" contacts notes --out export > summary
-grep -qF '1 used, 0 free, 0 orphaned, 0 disputed' summary
-grep -qF '"note":"Call on Monday."' export/contacts.json
+diff - summary <<'END'
+Contacts:  3 exported, 1 deleted, 0 unreadable
+Notes:     1 match the old reader's, 2 withheld
+Blocks:    1 used, 1 free, 1 orphaned, 1 disputed
+Free list: ends properly
+END
+
+diff - export/set-aside.json <<'END'
+[
+{"class":"disputed","claimed_by":[1,3],"blocks":[1],"text":"Owes us for March."},
+{"class":"orphaned","claimed_by":[],"blocks":[3],"text":"Met at the trade fair."}
+]
+END
+
+grep -qF '"note":"Prefers mornings."' export/contacts.json
 "$PROGRAM" --help | grep -q usage
