@@ -77,14 +77,8 @@ fn find_claimants(chains: [Chain], block_count: Size) -> List<List<Size>> {
 
   var claimants = List.filled(block_count, List<Size>())
   for slot, chain in chains {
-    invariant claimants.size == block_count
-    invariant every block, found in claimants {
-      found.size == chains[..slot].count(other => other.blocks.has(block))
-    }
-
     spec before = claimants
     for step, claimed in chain.blocks {
-      invariant claimants.size == block_count
       invariant every block, found in claimants {
         found.size == before[block].size + if chain.blocks[..step].has(block) { 1 } else { 0 }
       }

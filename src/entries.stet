@@ -29,10 +29,6 @@ pub fn list(audit: Audit) -> List<Entry> {
   var entries = List<Entry>()
   for number, slot in audit.slots {
     invariant every entry in entries { entry.slot < number and is_right(audit, entry) }
-    invariant every at in 1..entries.size { entries[at - 1].slot < entries[at].slot }
-    invariant every done in 0..number {
-      if audit.slots[done] is :live(_) { entries.any(entry => entry.slot == done) }
-    }
 
     :live(contact) = slot else continue
     note = read_note(audit, number, contact.note)

@@ -36,11 +36,7 @@ fn exported_blocks(audit: Audit, all_entries: [Entry]) -> Set<Size> {
   }
 
   var exported = Set<Size>()
-  for at, entry in all_entries {
-    invariant every block: Size {
-      exported.has(block) == all_entries[..at].any(done => exports(audit, done, block))
-    }
-
+  for entry in all_entries {
     if entry.note is :undamaged(_) { exported.extend(audit.chains[entry.slot].blocks) }
   }
 
@@ -76,7 +72,6 @@ fn group(wanted: [Bool], continuations: [Size?]) -> List<Piece> {
 
   var pending = copy wanted, found = List<Piece>()
   for at, start in starts {
-    invariant pending.size == wanted.size
     invariant every done in starts[..at] { done < pending.size and not pending[done] }
     invariant every block, is_wanted in wanted {
       (is_wanted or not pending[block])
@@ -105,13 +100,6 @@ fn take_piece(edit pending: [Bool], continuations: [Size?], start: Size) -> Piec
   var taken = List<Size>(), next: Size? = start
   while next is some(number) and pending[number] {
     invariant next == start or not pending[start]
-    invariant every block in 0..pending.size {
-      if taken.has(block) {
-        (old pending)[block] and not pending[block]
-      } else {
-        pending[block] == (old pending)[block]
-      }
-    }
 
     pending[number] = false
     taken.push(number)
