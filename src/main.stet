@@ -40,7 +40,7 @@ table Outcome   | exit_code: u8 {
   damage_found  | 1
   bad_input     | 2
   not_confirmed | 3
-  not_saved     | 4
+  output_lost   | 4
 }
 
 type Failure { outcome: Outcome, message: Text }
@@ -49,12 +49,12 @@ fn read(file: cli.File) -> List<u8> {
   io.read(file.path()) catch e { fail Failure { outcome: :bad_input, message: "{e}" } }
 }
 
-fn save(folder: Path, files: [(Text, Text)]) {
+fn save(folder: cli.File, files: [(Text, Text)]) {
   options = system.TreeOptions { max_total_bytes: Size.largest() }
-  file_trees.save_tree_with(folder, options, tree => {
+  file_trees.save_tree_with(folder.path(), options, tree => {
     for (name, contents) in files { tree.add_file(name, add => add(contents)) }
   }) catch e {
-    fail Failure { outcome: :not_saved, message: "can't save the export: {e}" }
+    fail Failure { outcome: :output_lost, message: "can't create {folder}: {e}" }
   }
 }
 
@@ -83,8 +83,14 @@ fn run(options: Options) -> Outcome {
     }
   }
 
-  save(options.out.path(), report.files(audit, all_entries))
-  Console.print(report.summary(audit, all_entries))
+  save(options.out, report.files(audit, all_entries))
+  io.write_stdout(report.summary(audit, all_entries) + "\n") catch e {
+    fail Failure {
+      outcome: :output_lost,
+      message: "the export is saved, but its summary was lost: {e}",
+    }
+  }
+
   if report.has_damage(audit, all_entries) { :damage_found } else { :clean }
 }
 

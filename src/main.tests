@@ -1,6 +1,7 @@
 // These tests run the real main, and the real old reader, on a simulated machine.
 import server/scenarios {
   CommandResult, check_all_or_nothing, check_concurrent, read_file, read_file_bytes, run_command,
+  start_command,
 }
 import ./old_reader { OldReader }
 import ./samples {
@@ -128,8 +129,21 @@ test "an export never replaces an input or an earlier export" with scenarios {
     before = read_file_bytes("notes")
     expect run_command("contacts notes --out notes").exit_code == 4
     expect run_command(command).exit_code == 0
-    expect run_command(command).exit_code == 4
+    expect run_command(command) == CommandResult {
+      exit_code: 4,
+      stderr: "contact-notes: can't create export: it already exists\n",
+    }
+
     expect read_file_bytes("notes") == before
+  })
+}
+
+test "a summary that can't be printed is reported, and the export is kept" with scenarios {
+  with_sound_files(() => {
+    process = start_command(command)
+    process.close_output()
+    expect process.wait_for_exit(1m) == 4
+    expect read_file("export/contacts.json") is not none
   })
 }
 
