@@ -20,3 +20,21 @@
 4. Undamaged notes match the old reader's, character for character.
 5. No text is lost: each block that isn't free is in one exported note, or is set aside once.
 6. The two files that are read never change, and an export appears whole or not at all.
+
+## Other rules
+
+- A contact claims only as many blocks as its note's size needs. A note that's whole is exported even
+  if its last block links onward, and that isn't reported as damage.
+- If two contacts share a block, both notes are withheld, even if the checksum fits one of them.
+- Deleted and unreadable slots claim no blocks.
+- A slot is unreadable if the file ends inside it, or its status is neither live nor deleted. It's
+  reported by number and not exported, since it may have been deleted.
+- Text that's set aside may come from a deleted contact's note, if its blocks aren't classed as free.
+- A block that the file ends inside still counts, with as much of its text as is there.
+- Slots have no checksum over a contact's details. Those that an interrupted save left half written
+  are exported as the old reader shows them, with U+FFFD for a broken character.
+- A piece that's set aside ends at a block that isn't full, or where the class or the claimants
+  change. If it isn't valid UTF-8, its `text` has U+FFFD there, and `hex` has the exact bytes.
+- The summary counts an empty note as one that matches.
+- The storage module refuses a field or a note that the format can't hold, and never truncates it.
+  A note can have 65,535 bytes.
