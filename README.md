@@ -42,8 +42,8 @@ The `--out` folder mustn't exist yet. It gets three files, which only you can re
 |-|-|
 | 0 | Exported, and no damage was found |
 | 1 | Exported, and damage was found |
-| 2 | The command line is wrong, or a file can't be read or is of the wrong kind |
-| 3 | The old reader disagreed or failed, so nothing was exported |
+| 2 | The command line is wrong, a file can't be read or is of the wrong kind, or Python can't start |
+| 3 | The old reader disagreed, failed or crashed, so nothing was exported |
 | 4 | The export couldn't be saved, or its summary couldn't be printed |
 
 It works in memory. 50,000 contacts with 30 MB of notes take a second and 240 MB.

@@ -6,10 +6,11 @@ import file_trees
 import glue
 import io
 import system
+import tasks
 import ./audit { Audit }
 import ./blocks
 import ./comparison
-import ./entries
+import ./entries { Entry }
 import ./report
 import ./slots
 
@@ -49,6 +50,22 @@ fn read(file: cli.File) -> List<u8> {
   io.read(file.path()) catch e { fail Failure { outcome: :bad_input, message: "{e}" } }
 }
 
+fn confirm(contacts_file: [u8], notes_file: [u8], all_entries: [Entry]) {
+  // If the old reader's process dies, the call to it panics.
+  tasks.isolated(() => comparison.check(contacts_file, notes_file, all_entries)) catch e {
+    problem = match e {
+      comparison.Mismatch(mismatch) => "reads slot {mismatch.slot} differently"
+      glue.LibraryError(error) => "failed with \"{error.message}\""
+      tasks.StopReport(_) => "crashed"
+    }
+
+    fail Failure {
+      outcome: :not_confirmed,
+      message: "nothing was exported: the old reader {problem}",
+    }
+  }
+}
+
 fn save(folder: cli.File, files: [(Text, Text)]) {
   options = system.TreeOptions { max_total_bytes: Size.largest() }
   file_trees.save_tree_with(folder.path(), options, tree => {
@@ -71,18 +88,7 @@ fn run(options: Options) -> Outcome {
 
   audit = Audit(all_slots, notes)
   all_entries = entries.list(audit)
-  comparison.check(contacts_file, notes_file, all_entries) catch e {
-    problem = match e {
-      comparison.Mismatch(mismatch) => "reads slot {mismatch.slot} differently"
-      glue.LibraryError(error) => "failed with \"{error.message}\""
-    }
-
-    fail Failure {
-      outcome: :not_confirmed,
-      message: "nothing was exported: the old reader {problem}",
-    }
-  }
-
+  confirm(contacts_file, notes_file, all_entries)
   save(options.out, report.files(audit, all_entries))
   io.write_stdout(report.summary(audit, all_entries) + "\n") catch e {
     fail Failure {

@@ -124,6 +124,29 @@ test "nothing is exported if the old reader disagrees" with scenarios {
   })
 }
 
+test "nothing is exported if the old reader raises an exception" with scenarios {
+  OldReader.read.answer_next(glue.LibraryError { message: "ValueError: bad slot" })
+  with_sound_files(() => {
+    problem = `the old reader failed with "ValueError: bad slot"`
+    expect run_command(command)
+      == CommandResult { exit_code: 3, stderr: "contact-notes: nothing was exported: {problem}\n" }
+
+    for name in ["contacts.json", "set-aside.json", "audit.json"] {
+      expect read_file("export/{name}") is none
+    }
+
+    // It has left nothing that's in the way of another try.
+    expect run_command(command).exit_code == 0
+  })
+}
+
+test "a wrong command line is refused" with scenarios {
+  with_sound_files(() => {
+    expect run_command(each("contacts notes", "contacts --out export")).exit_code == 2
+    expect read_file("export/contacts.json") is none
+  })
+}
+
 test "an export never replaces an input or an earlier export" with scenarios {
   with_sound_files(() => {
     before = read_file_bytes("notes")

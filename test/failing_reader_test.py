@@ -1,0 +1,51 @@
+#!/usr/bin/env python3
+"""Runs a copy of the built program, $PROGRAM, whose old reader has been made to fail."""
+
+import os
+import pathlib
+import shutil
+import subprocess
+import sys
+
+LEGACY = pathlib.Path(__file__).resolve().parent.parent / "legacy"
+REFUSAL = "contact-notes: nothing was exported: the old reader "
+
+built = pathlib.Path(os.environ["PROGRAM"])
+pathlib.Path("copy").mkdir()
+program = pathlib.Path(shutil.copy(built, "copy")).resolve()
+shutil.copytree(f"{built}.foreign", f"{program}.foreign", symlinks=True)
+[module] = pathlib.Path("copy").rglob("contact_store.py")
+for compiled in list(module.parent.rglob("contact_store*.pyc")):
+    compiled.unlink()
+source = module.read_text()
+
+work = pathlib.Path("work")
+work.mkdir()
+subprocess.run([sys.executable, "-B", LEGACY / "make_sample.py", "c", "n"], cwd=work, check=True)
+
+
+def run_with(addition):
+    """Adds code to the old module. Returns the exit code, the last error and the files left."""
+    module.unlink()
+    module.write_text(f"{source}\nimport os\n{addition}\n")
+    command = [program, "c", "n", "--out", "export"]
+    result = subprocess.run(command, cwd=work, capture_output=True, text=True, timeout=60)
+    return result.returncode, result.stderr.splitlines()[-1:], sorted(os.listdir(work))
+
+
+for body, problem in [
+    ("raise ValueError('bad slot')", 'failed with "ValueError: bad slot"'),
+    ("os._exit(0)", "crashed"),
+    ("os.abort()", "crashed"),
+    ("return Contact(7)", "crashed"),  # This doesn't fit the port's type.
+]:
+    outcome = run_with(f"def read(self, slot): {body}\nContactStore.read = read")
+    assert outcome == (3, [REFUSAL + problem], ["c", "n"]), (body, outcome)
+
+# The reader starts before main does, so it's the runtime that reports this, with its own code.
+exit_code, [error], files = run_with("raise ImportError")
+assert (exit_code, files) == (2, ["c", "n"]) and "can't start" in error, (exit_code, error, files)
+
+# The copy works when its reader does.
+outcome = run_with("")
+assert outcome == (1, [], ["c", "export", "n"]), outcome
