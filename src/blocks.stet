@@ -20,7 +20,7 @@ pub data NotANotesFile {}
 // A last block that the file ends inside is included, with as much of its text as is there.
 pub fn parse(file: [u8]) -> NotesFile {
   claim succeeds == (file.starts_with(magic) and file.size >= 12)
-  claim if succeeds { result.blocks.size == (file.size - 12).ceil_div(128) }
+  claim if succeeds { are_notes_in(file, result) }
 
   if not file.starts_with(magic) { fail NotANotesFile {} }
   first_free = file.le32(magic.size) else fail NotANotesFile {}
@@ -31,7 +31,29 @@ pub fn parse(file: [u8]) -> NotesFile {
   NotesFile { first_free, blocks }
 }
 
+// **Each block is read from its own bytes.** The numbers in these spec functions come from the
+// format's description, and not from the constants above, so that a slip there is caught.
+pub spec fn are_notes_in(file: [u8], notes: NotesFile) -> Bool {
+  file.starts_with("NOTEBLK1")
+    and file.size >= 12
+    and notes.first_free == little_endian(file[8..12])
+    and notes.blocks.size == (file.size - 12).ceil_div(128)
+    and every number, block in notes.blocks {
+      start = 12 + number * 128
+      is_block_in(file[start..min(start + 128, file.size)], block)
+    }
+}
+
+spec fn is_block_in(bytes: [u8], block: Block) -> Bool {
+  if bytes.size < 6 { return block.next == 0xffff_ffff and block.text.is_empty() }
+
+  block.next == little_endian(bytes[0..4])
+    and block.text == bytes[6..min(6 + little_endian(bytes[4..6]), bytes.size)]
+}
+
 fn parse_block(bytes: [u8]) -> Block {
+  claim is_block_in(bytes, result)
+
   (some(next), some(size)) = (bytes.le32(0), bytes.le16(4))
     else return Block { next: no_block, text: [] }
 

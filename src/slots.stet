@@ -16,7 +16,7 @@ pub data NotAContactsFile {}
 // A last slot that the file ends inside is included, as unreadable.
 pub fn parse(file: [u8]) -> List<Slot> {
   claim fails == not file.starts_with(magic)
-  claim if succeeds { result.size == (file.size - 8).ceil_div(200) }
+  claim if succeeds { are_slots_in(file, result) }
 
   // A slot is live or deleted exactly when its own status byte says so.
   claim if succeeds {
@@ -35,7 +35,46 @@ pub fn parse(file: [u8]) -> List<Slot> {
 
 spec fn status_in(file: [u8], slot: Int) -> u8? { file.get(8 + slot * 200 + 199) }
 
+// **Each slot is read from its own bytes.** The numbers in these spec functions come from the
+// format's description, and not from the constants above, so that a slip there is caught.
+pub spec fn are_slots_in(file: [u8], slots: [Slot]) -> Bool {
+  file.starts_with("CONTACT1")
+    and slots.size == (file.size - 8).ceil_div(200)
+    and every number, slot in slots {
+      start = 8 + number * 200
+      is_slot_in(file[start..min(start + 200, file.size)], slot)
+    }
+}
+
+spec fn is_slot_in(bytes: [u8], slot: Slot) -> Bool {
+  match slot {
+    :live(contact) => bytes.get(199) == some('L') and is_contact_in(bytes, contact)
+    :deleted => bytes.get(199) == some('D')
+    :unreadable => bytes.get(199) is not some('L' | 'D')
+  }
+}
+
+spec fn is_contact_in(bytes: [u8], contact: Contact) -> Bool {
+  bytes.size == 200
+    and is_field_in(bytes[0..50], contact.details.name)
+    and is_field_in(bytes[50..100], contact.details.company)
+    and is_field_in(bytes[100..125], contact.details.phone)
+    and is_field_in(bytes[125..189], contact.details.email)
+    and contact.note.first_block == little_endian(bytes[189..193])
+    and contact.note.size == little_endian(bytes[193..195])
+    and contact.note.checksum == little_endian(bytes[195..199])
+}
+
+spec fn is_field_in(padded: [u8], field: Str) -> Bool { field == unpadded(padded).utf8_lossy() }
+
+spec fn unpadded(bytes: [u8]) -> [u8] {
+  if bytes.last() == some(0) { unpadded(bytes[..bytes.size - 1]) } else { bytes }
+}
+
 fn parse_slot(bytes: [u8]) -> Slot {
+  require bytes.size <= slot_size
+  claim is_slot_in(bytes, result)
+
   if bytes.size < slot_size { return :unreadable }
 
   match bytes[199] {
@@ -58,6 +97,8 @@ fn parse_details(slot: [u8]) -> Details {
 
 // A save that stops inside a character leaves invalid UTF-8, which shouldn't cost the contact.
 fn parse_field(padded: [u8]) -> Text {
+  claim is_field_in(padded, result)
+
   last = padded.find_last_where(byte => byte != 0) else return ""
   padded[..last + 1].utf8_lossy()
 }
