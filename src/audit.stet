@@ -16,6 +16,7 @@ pub type Audit {
   claim @chains.size == @slots.size
   claim every number, slot in @slots { is_chain_of(slot, @notes.blocks, @chains[number].blocks) }
   claim @claimants.size == @notes.blocks.size
+  claim every block, found in @claimants { found == claimants_of(@chains, block) }
 
   // **Every block has exactly one class,** which depends only on the chains that include it.
   claim @classes.size == @notes.blocks.size
@@ -30,6 +31,15 @@ spec fn fits(class: Class, owners: Int, is_listed_free: Bool) -> Bool {
     :orphaned => owners == 0 and not is_listed_free
     :disputed => owners >= 2 or (owners >= 1 and is_listed_free)
   }
+}
+
+// The slots whose chains include the block, each once and in order.
+pub spec fn claimants_of(chains: [Chain], block: Int) -> [Int] {
+  range_list(0, chains.size).filter(slot => includes(chains, slot, block))
+}
+
+spec fn includes(chains: [Chain], slot: Int, block: Int) -> Bool {
+  0 <= slot < chains.size and chains[slot].blocks.has(block)
 }
 
 spec fn is_chain_of(slot: Slot, all_blocks: [Block], chain: [Size]) -> Bool {
@@ -71,16 +81,22 @@ fn find_claimants(chains: [Chain], block_count: Size) -> List<List<Size>> {
   }
 
   claim result.size == block_count
+  claim every block, found in result { found == claimants_of(chains, block) }
   claim every block, found in result {
     found.size == chains.count(chain => chain.blocks.has(block))
   }
 
   var claimants = List.filled(block_count, List<Size>())
   for slot, chain in chains {
+    invariant every block, found in claimants {
+      found == range_list(0, slot).filter(earlier => includes(chains, earlier, block))
+    }
+
     spec before = claimants
     for step, claimed in chain.blocks {
       invariant every block, found in claimants {
-        found.size == before[block].size + if chain.blocks[..step].has(block) { 1 } else { 0 }
+        found
+          == if chain.blocks[..step].has(block) { before[block] + [slot] } else { before[block] }
       }
 
       claimants[claimed].push(slot)
