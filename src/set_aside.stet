@@ -8,19 +8,53 @@ pub data Piece { blocks: List<Size> }
 
 pub fn pieces(audit: Audit, all_entries: [Entry]) -> List<Piece> {
   require every entry in all_entries { entry.slot < audit.slots.size }
-
-  // **No text is lost or repeated,** and what's free or exported isn't set aside.
-  claim every block, class in audit.classes {
-    is_wanted = class is not :free and not all_entries.any(entry => exports(audit, entry, block))
-    result.count(piece => piece.blocks.has(block)) == if is_wanted { 1 } else { 0 }
-  }
+  claim are_pieces_of(audit, all_entries, result)
 
   exported = exported_blocks(audit, all_entries)
   wanted = List.filled_by(audit.classes.size, block => {
     audit.classes[block] is not :free and not exported.has(block)
   })
 
-  group(wanted, List.filled_by(wanted.size, block => continuation(audit, block)))
+  continuations = List.filled_by(wanted.size, block => continuation(audit, block))
+  found = group(wanted, continuations)
+  prove every piece in found { is_one_text(audit, piece.blocks) } by {
+    run_has_one_label(audit, piece.blocks)
+  }
+
+  found
+}
+
+// **No text is lost or repeated,** and what's free or exported isn't set aside.
+pub spec fn are_pieces_of(audit: Audit, all_entries: [Entry], found: [Piece]) -> Bool {
+  (every piece in found { is_one_text(audit, piece.blocks) })
+    and every block, class in audit.classes {
+      is_wanted = class is not :free and not all_entries.any(entry => exports(audit, entry, block))
+      found.count(piece => piece.blocks.has(block)) == if is_wanted { 1 } else { 0 }
+    }
+}
+
+// A piece has no block twice, and is in the order of its links. One label is true of all of it.
+pub spec fn is_one_text(audit: Audit, piece: [Size]) -> Bool {
+  piece.size > 0
+    and has_no_repeat(piece)
+    and (every block in piece { block < audit.classes.size })
+    and (every block in piece { has_same_label(audit, block, piece[0]) })
+    and every at in 1..piece.size { leads_to(audit, piece[at - 1], piece[at]) }
+}
+
+spec fn has_no_repeat(piece: [Size]) -> Bool {
+  every at, block in piece {
+    every earlier in 0..at { piece[earlier] != block }
+  }
+}
+
+spec fn has_same_label(audit: Audit, block: Size, other: Size) -> Bool {
+  audit.classes.get(block) == audit.classes.get(other)
+    and audit.claimants.get(block) == audit.claimants.get(other)
+}
+
+spec fn leads_to(audit: Audit, number: Size, next: Size) -> Bool {
+  audit.notes.blocks.get(number) is some(block) and block.text.size >= 122 and block.next == next
 }
 
 spec fn exports(audit: Audit, entry: Entry, block: Size) -> Bool {
@@ -47,6 +81,9 @@ fn exported_blocks(audit: Audit, all_entries: [Entry]) -> Set<Size> {
 // isn't full ended a note, whatever it links to now.
 fn continuation(audit: Audit, number: Size) -> Size? {
   require number < audit.classes.size
+  claim if result is some(next) {
+    leads_to(audit, number, next) and has_same_label(audit, number, next)
+  }
 
   block = audit.notes.blocks[number]
   if block.text.size < blocks.capacity or block.next >= audit.classes.size { return none }
@@ -57,6 +94,7 @@ fn continuation(audit: Audit, number: Size) -> Size? {
 
 fn group(wanted: [Bool], continuations: [Size?]) -> List<Piece> {
   require continuations.size == wanted.size
+  claim every piece in result { is_run(continuations, piece.blocks) }
   claim every block, is_wanted in wanted {
     result.count(piece => piece.blocks.has(block)) == if is_wanted { 1 } else { 0 }
   }
@@ -72,6 +110,7 @@ fn group(wanted: [Bool], continuations: [Size?]) -> List<Piece> {
 
   var pending = copy wanted, found = List<Piece>()
   for at, start in starts {
+    invariant every piece in found { is_run(continuations, piece.blocks) }
     invariant every done in starts[..at] { done < pending.size and not pending[done] }
     invariant every block, is_wanted in wanted {
       (is_wanted or not pending[block])
@@ -85,10 +124,18 @@ fn group(wanted: [Bool], continuations: [Size?]) -> List<Piece> {
   found
 }
 
+spec fn is_run(continuations: [Size?], run: [Size]) -> Bool {
+  run.size > 0
+    and has_no_repeat(run)
+    and (every block in run { block < continuations.size })
+    and every at in 1..run.size { continuations[run[at - 1]] == some(run[at]) }
+}
+
 // Follows the text from `start` for as long as its blocks are pending, and ticks them off.
 fn take_piece(edit pending: [Bool], continuations: [Size?], start: Size) -> Piece {
   require continuations.size == pending.size and start < pending.size
   claim not pending[start]
+  claim if (old pending)[start] { is_run(continuations, result.blocks) }
   claim every block in 0..pending.size {
     if result.blocks.has(block) {
       (old pending)[block] and not pending[block]
@@ -100,6 +147,12 @@ fn take_piece(edit pending: [Bool], continuations: [Size?], start: Size) -> Piec
   var taken = List<Size>(), next: Size? = start
   while next is some(number) and pending[number] {
     invariant next == start or not pending[start]
+    invariant every block in taken { block < pending.size and not pending[block] }
+    invariant if taken.last() is some(previous) {
+      is_run(continuations, taken) and next == continuations[previous]
+    } else {
+      next == start and pending == old pending
+    }
 
     pending[number] = false
     taken.push(number)
@@ -107,4 +160,9 @@ fn take_piece(edit pending: [Bool], continuations: [Size?], start: Size) -> Piec
   }
 
   Piece { blocks: taken }
+}
+
+proof fn run_has_one_label(audit: Audit, run: [Size]) {
+  require every at in 1..run.size { has_same_label(audit, run[at - 1], run[at]) }
+  claim every block in run { has_same_label(audit, block, run[0]) }
 }
