@@ -41,13 +41,60 @@ AuditRow is Json
 
 // Each file is a name and its contents.
 pub fn files(audit: Audit, all_entries: [Entry]) -> List<(Text, Text)> {
-  contacts = all_entries.map(entry => json.encode(contact_row(entry)))
+  claim are_files_of(all_entries, result)
+
   pieces = set_aside.pieces(audit, all_entries).map(piece => json.encode(piece_row(audit, piece)))
   [
-    ("contacts.json", one_per_line(contacts)),
+    ("contacts.json", contacts_json(all_entries)),
     ("set-aside.json", one_per_line(pieces)),
     ("audit.json", json.encode(audit_row(audit)) + "\n"),
   ]
+}
+
+pub spec fn are_files_of(all_entries: [Entry], export: [(Text, Text)]) -> Bool {
+  export.size == 3
+    and export[0].0 == "contacts.json"
+    and lists_contacts(export[0].1, all_entries)
+    and export[1].0 == "set-aside.json"
+    and export[2].0 == "audit.json"
+}
+
+fn contacts_json(all_entries: [Entry]) -> Text {
+  claim lists_contacts(result, all_entries)
+
+  one_per_line(all_entries.map(entry => contact_line(entry)))
+}
+
+// The file has a line for each entry, and nothing else.
+spec fn lists_contacts(file: Str, all_entries: [Entry]) -> Bool {
+  any lines: List<Text> {
+    is_array_of(file, lines)
+      and lines.size == all_entries.size
+      and every at, line in lines { shows_contact(line, all_entries[at]) }
+  }
+}
+
+// **A row has its own entry's note, and no note if that was withheld.**
+spec fn shows_contact(line: Str, entry: Entry) -> Bool {
+  any row: ContactRow {
+    json.spells(line, row)
+      and row.slot == entry.slot
+      and row.name == entry.details.name
+      and row.company == entry.details.company
+      and row.phone == entry.details.phone
+      and row.email == entry.details.email
+      and match entry.note {
+        :undamaged(text) => row.note == some(text) and row.note_damage is none
+        :withheld(damage) =>
+          row.note is none and row.note_damage is some(name) and name == damage.name
+      }
+  }
+}
+
+fn contact_line(entry: Entry) -> Text {
+  claim shows_contact(result, entry)
+
+  json.encode(contact_row(entry))
 }
 
 fn contact_row(entry: Entry) -> ContactRow {
@@ -95,7 +142,13 @@ fn positions_of<T: Equal>(items: [T], wanted: T) -> List<Size> {
   positions
 }
 
+spec fn is_array_of(file: [u8], lines: [Text]) -> Bool {
+  if lines.is_empty() { file == "[]\n" } else { file == "[\n" + lines.join(",\n") + "\n]\n" }
+}
+
 fn one_per_line(items: [Text]) -> Text {
+  claim is_array_of(result, items)
+
   if items.is_empty() { "[]\n" } else { "[\n{items.join(",\n")}\n]\n" }
 }
 
