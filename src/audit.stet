@@ -34,9 +34,11 @@ spec fn fits(class: Class, owners: Int, is_listed_free: Bool) -> Bool {
 }
 
 // The slots whose chains include the block, each once and in order.
-pub spec fn claimants_of(chains: [Chain], block: Int) -> [Int] {
+spec fn claimants_of(chains: [Chain], block: Int) -> [Int] {
   range_list(0, chains.size).filter(slot => includes(chains, slot, block))
 }
+
+pub spec fn Audit.claimants_of(self, block: Int) -> [Int] { claimants_of(@chains, block) }
 
 spec fn includes(chains: [Chain], slot: Int, block: Int) -> Bool {
   0 <= slot < chains.size and chains[slot].blocks.has(block)

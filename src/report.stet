@@ -41,22 +41,23 @@ AuditRow is Json
 
 // Each file is a name and its contents.
 pub fn files(audit: Audit, all_entries: [Entry]) -> List<(Text, Text)> {
-  claim are_files_of(all_entries, result)
+  claim are_files_of(audit, all_entries, result)
 
-  pieces = set_aside.pieces(audit, all_entries).map(piece => json.encode(piece_row(audit, piece)))
   [
     ("contacts.json", contacts_json(all_entries)),
-    ("set-aside.json", one_per_line(pieces)),
-    ("audit.json", json.encode(audit_row(audit)) + "\n"),
+    ("set-aside.json", set_aside_json(audit, all_entries)),
+    ("audit.json", audit_json(audit)),
   ]
 }
 
-pub spec fn are_files_of(all_entries: [Entry], export: [(Text, Text)]) -> Bool {
+pub spec fn are_files_of(audit: Audit, all_entries: [Entry], export: [(Text, Text)]) -> Bool {
   export.size == 3
     and export[0].0 == "contacts.json"
     and lists_contacts(export[0].1, all_entries)
     and export[1].0 == "set-aside.json"
+    and lists_pieces(export[1].1, audit, all_entries)
     and export[2].0 == "audit.json"
+    and shows_audit(export[2].1, audit)
 }
 
 fn contacts_json(all_entries: [Entry]) -> Text {
@@ -110,6 +111,51 @@ fn contact_row(entry: Entry) -> ContactRow {
   }
 }
 
+fn set_aside_json(audit: Audit, all_entries: [Entry]) -> Text {
+  claim lists_pieces(result, audit, all_entries)
+
+  one_per_line(set_aside.pieces(audit, all_entries).map(piece => piece_line(audit, piece)))
+}
+
+// The file has a line for each piece, and nothing else.
+spec fn lists_pieces(file: Str, audit: Audit, all_entries: [Entry]) -> Bool {
+  any pieces: List<Piece> {
+    set_aside.are_pieces_of(audit, all_entries, pieces) and any lines: List<Text> {
+      is_array_of(file, lines)
+        and lines.size == pieces.size
+        and every at, line in lines { shows_piece(line, audit, pieces[at]) }
+    }
+  }
+}
+
+// The labels are true of each of the piece's blocks, and none of its bytes is lost.
+spec fn shows_piece(line: Str, audit: Audit, piece: Piece) -> Bool {
+  bytes = blocks.text_of(audit.notes.blocks, piece.blocks)
+  any row: PieceRow {
+    json.spells(line, row)
+      and row.blocks == piece.blocks
+      and (every block in piece.blocks { is_labeled(row, audit, block) })
+      and row.text == bytes.utf8_lossy()
+      and match row.hex {
+        none => row.text.bytes == bytes
+        some(digits) => bytes.utf8() is none and codec.hex_decoded(digits) == some(bytes)
+      }
+  }
+}
+
+spec fn is_labeled(row: PieceRow, audit: Audit, block: Size) -> Bool {
+  audit.classes.get(block) is some(class)
+    and row.class == class.name
+    and row.claimed_by == audit.claimants_of(block)
+}
+
+fn piece_line(audit: Audit, piece: Piece) -> Text {
+  proved require set_aside.is_one_text(audit, piece.blocks)
+  claim shows_piece(result, audit, piece)
+
+  json.encode(piece_row(audit, piece))
+}
+
 fn piece_row(audit: Audit, piece: Piece) -> PieceRow {
   first = piece.blocks[0]
   bytes = blocks.joined_text(audit.notes.blocks, piece.blocks)
@@ -120,6 +166,30 @@ fn piece_row(audit: Audit, piece: Piece) -> PieceRow {
     text: bytes.utf8_lossy(),
     hex: if bytes.utf8() is none { codec.hex(bytes) } else { none },
   }
+}
+
+fn audit_json(audit: Audit) -> Text {
+  claim shows_audit(result, audit)
+
+  json.encode(audit_row(audit)) + "\n"
+}
+
+// **Each block is listed under its own class, once, and under no other.**
+spec fn shows_audit(file: [u8], audit: Audit) -> Bool {
+  any row: AuditRow {
+    file.last() == some('\n')
+      and json.spells(file[..file.size - 1], row)
+      and are_positions_of(audit.classes, :used, row.used)
+      and are_positions_of(audit.classes, :free, row.free)
+      and are_positions_of(audit.classes, :orphaned, row.orphaned)
+      and are_positions_of(audit.classes, :disputed, row.disputed)
+      and are_positions_of(audit.slots, :unreadable, row.unreadable_slots)
+      and row.free_list_ending == audit.free_list.ending.name
+  }
+}
+
+spec fn are_positions_of<T: Exact + Equal>(items: [T], wanted: T, positions: [Size]) -> Bool {
+  positions == range_list(0, items.size).filter(at => items[at] == wanted)
 }
 
 fn audit_row(audit: Audit) -> AuditRow {
@@ -134,6 +204,8 @@ fn audit_row(audit: Audit) -> AuditRow {
 }
 
 fn positions_of<T: Equal>(items: [T], wanted: T) -> List<Size> {
+  claim are_positions_of(items, wanted, result)
+
   var positions = List<Size>()
   for at, item in items {
     if item == wanted { positions.push(at) }
