@@ -16,15 +16,7 @@ pub type Damage =
   | overwritten  // its chain holds other text than was saved
 
 pub fn list(audit: Audit) -> List<Entry> {
-  // **Deleted contacts stay deleted,** and each entry has its own slot's details.
-  claim every entry in result { is_right(audit, entry) }
-
-  // Every live contact is listed, once and in order.
-  claim every number, slot in audit.slots {
-    if slot is :live(_) { result.any(entry => entry.slot == number) }
-  }
-
-  claim every at in 1..result.size { result[at - 1].slot < result[at].slot }
+  claim are_entries_of(audit, result)
 
   var entries = List<Entry>()
   for number, slot in audit.slots {
@@ -36,6 +28,16 @@ pub fn list(audit: Audit) -> List<Entry> {
   }
 
   entries
+}
+
+// **Deleted contacts stay deleted,** and each entry has its own slot's details. Every live contact
+// is listed, once and in order.
+pub spec fn are_entries_of(audit: Audit, entries: [Entry]) -> Bool {
+  (every entry in entries { is_right(audit, entry) })
+    and (every at in 1..entries.size { entries[at - 1].slot < entries[at].slot })
+    and every number, slot in audit.slots {
+      if slot is :live(_) { entries.any(entry => entry.slot == number) }
+    }
 }
 
 spec fn is_right(audit: Audit, entry: Entry) -> Bool {

@@ -11,12 +11,46 @@ import ./audit { Audit }
 import ./blocks
 import ./comparison
 import ./entries { Entry }
+import ./old_reader { OldReader }
 import ./report
 import ./slots
 
-// Nothing is written unless the old reader has agreed, and then only a new folder.
-claim before file_trees.save_tree_with(_, options, _) {
-  comparison.check returned _ and not options.replace_target
+// **What's saved is what the old reader confirmed,** in the two files that the command line names.
+claim before save(folder, export) {
+  any cli.read<Options>(_, _, _, _, _) returned options {
+    folder == options.out and any comparison.check(contacts_file, notes_file, compared) returned _ {
+      was_read(options.contacts, contacts_file)
+        and was_read(options.notes, notes_file)
+        and OldReader.read(contacts_file, notes_file, _) returned _
+        and is_export_of(contacts_file, notes_file, compared, export)
+    }
+  }
+}
+
+// Only `save` writes, and only a new folder, which is private and survives a power cut.
+claim before file_trees.save_tree_with(_, options, _) inside save {
+  not options.replace_target
+    and not options.allow_empty_target
+    and options.mode == 0o600
+    and options.durable
+}
+
+spec fn was_read(file: cli.File, contents: [u8]) -> Bool {
+  any io.read(path, _) returned bytes { path == file.path() and bytes == contents }
+}
+
+spec fn is_export_of(
+  contacts_file: [u8],
+  notes_file: [u8],
+  all_entries: [Entry],
+  export: [(Text, Text)],
+) -> Bool {
+  any audit: Audit {
+    slots.are_slots_in(contacts_file, audit.slots)
+      and blocks.are_notes_in(notes_file, audit.notes)
+      and entries.are_entries_of(audit, all_entries)
+      and report.are_files_of(audit, all_entries, export)
+  }
 }
 
 claim never uses files except [
@@ -67,6 +101,8 @@ fn confirm(contacts_file: [u8], notes_file: [u8], all_entries: [Entry]) {
 }
 
 fn save(folder: cli.File, files: [(Text, Text)]) {
+  claim before file_trees.save_tree_with(path, _, _) { path == folder.path() }
+
   options = system.TreeOptions { max_total_bytes: Size.largest() }
   file_trees.save_tree_with(folder.path(), options, tree => {
     for (name, contents) in files { tree.add_file(name, add => add(contents)) }
