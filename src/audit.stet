@@ -12,9 +12,9 @@ pub type Audit {
   pub readonly claimants: List<List<Size>>,  // for each block, the slots whose chains include it
   pub readonly classes: List<Class>,         // one for each block
 }
-  claim blocks.is_chain(@notes.blocks, @notes.first_free, @notes.blocks.size, @free_list.blocks)
+  claim blocks.is_chain(@notes.blocks, @notes.first_free, @notes.blocks.size, @free_list)
   claim @chains.size == @slots.size
-  claim every number, slot in @slots { is_chain_of(slot, @notes.blocks, @chains[number].blocks) }
+  claim every number, slot in @slots { is_chain_of(slot, @notes.blocks, @chains[number]) }
   claim @claimants.size == @notes.blocks.size
   claim every block, found in @claimants { found == claimants_of(@chains, block) }
 
@@ -44,8 +44,8 @@ spec fn includes(chains: [Chain], slot: Int, block: Int) -> Bool {
   0 <= slot < chains.size and chains[slot].blocks.has(block)
 }
 
-spec fn is_chain_of(slot: Slot, all_blocks: [Block], chain: [Size]) -> Bool {
-  :live(contact) = slot else return chain.is_empty()
+spec fn is_chain_of(slot: Slot, all_blocks: [Block], chain: Chain) -> Bool {
+  :live(contact) = slot else return chain.blocks.is_empty()
   blocks.is_chain(all_blocks, contact.note.first_block, (contact.note.size + 121) / 122, chain)
 }
 
@@ -68,7 +68,7 @@ pub fn Audit.new(take slots: List<Slot>, take notes: NotesFile) -> Audit {
 // A contact claims only as many blocks as its note needs. Freeing a note links its last block to
 // the free list, so a stale chain that was followed to its end would dispute every free block.
 fn chain_of(slot: Slot, all_blocks: [Block]) -> Chain {
-  claim is_chain_of(slot, all_blocks, result.blocks)
+  claim is_chain_of(slot, all_blocks, result)
 
   :live(contact) = slot else return Chain { blocks: [], ending: :end_mark }
   blocks_needed = Int(contact.note.size).ceil_div(blocks.capacity)

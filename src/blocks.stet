@@ -62,7 +62,7 @@ fn parse_block(bytes: [u8]) -> Block {
 
 // Returns the blocks that the links from `first` lead through, each once, and at most `limit`.
 pub fn follow(blocks: [Block], first: u32, limit: Size) -> Chain {
-  claim is_chain(blocks, first, limit, result.blocks)
+  claim is_chain(blocks, first, limit, result)
   claim terminates
 
   var chain = List<Size>(), seen = Set<Size>(), link = first
@@ -82,12 +82,16 @@ pub fn follow(blocks: [Block], first: u32, limit: Size) -> Chain {
   }
 }
 
-// A chain is a path that stops only when it has to.
-pub spec fn is_chain(blocks: [Block], first: u32, limit: Int, chain: [Size]) -> Bool {
-  link = link_after(blocks, first, chain)
-  is_path(blocks, first, chain)
-    and chain.size <= limit
-    and (chain.size == limit or link == no_block or link >= blocks.size or chain.has(link))
+// A chain is a path that stops only when it has to, and gives the true reason.
+pub spec fn is_chain(blocks: [Block], first: u32, limit: Int, chain: Chain) -> Bool {
+  path = chain.blocks
+  link = link_after(blocks, first, path)
+  is_path(blocks, first, path) and path.size <= limit and match chain.ending {
+    :end_mark => link == 0xffff_ffff
+    :missing_block => link != 0xffff_ffff and link >= blocks.size
+    :loops => path.has(link)
+    :at_limit => path.size == limit and link < blocks.size and not path.has(link)
+  }
 }
 
 // A path starts at `first` and follows the links, through blocks that exist, without repeating one.

@@ -49,14 +49,18 @@ spec fn is_right(audit: Audit, entry: Entry) -> Bool {
 spec fn is_right_note(audit: Audit, slot: Size, link: NoteLink, note: Note) -> Bool {
   chain = audit.chains.get(slot) else return false
   bytes = blocks.text_of(audit.notes.blocks, chain.blocks)
-  is_sound = (every block in chain.blocks { is_only_in(audit, slot, block) })
+  is_unshared = every block in chain.blocks { is_only_in(audit, slot, block) }
+  is_sound = is_unshared
     and bytes.size == link.size
     and crc.crc32(0, bytes) == link.checksum
     and bytes.utf8() is not none
 
   match note {
     :undamaged(text) => is_sound and text.bytes == bytes
-    :withheld(_) => not is_sound
+    :withheld(:disputed) => not is_unshared
+    :withheld(:loops) => is_unshared and bytes.size < link.size and chain.ending is :loops
+    :withheld(:cut_short) => is_unshared and bytes.size < link.size and chain.ending is not :loops
+    :withheld(:overwritten) => is_unshared and bytes.size >= link.size and not is_sound
   }
 }
 
