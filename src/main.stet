@@ -112,6 +112,17 @@ fn save(folder: cli.File, files: [(Text, Text)]) {
 }
 
 fn run(options: Options) -> Outcome {
+  // It reports only an export that it saved, and its verdict is about that export.
+  claim if succeeds { save returned _ and result is :clean | :damage_found }
+  claim if succeeds {
+    last report.has_damage returned found and found == (result is :damage_found)
+  }
+
+  claim before report.has_damage(audit, all_entries) {
+    entries.are_entries_of(audit, all_entries)
+      and any save(_, export) returned _ { report.are_files_of(audit, all_entries, export) }
+  }
+
   contacts_file = read(options.contacts)
   notes_file = read(options.notes)
   all_slots = slots.parse(contacts_file) catch _ {

@@ -225,6 +225,15 @@ fn one_per_line(items: [Text]) -> Text {
 }
 
 pub fn has_damage(audit: Audit, all_entries: [Entry]) -> Bool {
+  // **If no damage is reported, nothing was left out of contacts.json.**
+  claim if entries.are_entries_of(audit, all_entries) and not result {
+    (every slot in audit.slots { slot is :live(_) | :deleted })
+      and (every entry in all_entries { entry.note is :undamaged(_) })
+      and every block, class in audit.classes {
+        class is :free or all_entries.any(entry => set_aside.exports(audit, entry, block))
+      }
+  }
+
   audit.slots.has(:unreadable)
     or audit.free_list.ending is not :end_mark
     or audit.classes.any(class => class is :orphaned | :disputed)

@@ -57,7 +57,7 @@ spec fn leads_to(audit: Audit, number: Size, next: Size) -> Bool {
   audit.notes.blocks.get(number) is some(block) and block.text.size >= 122 and block.next == next
 }
 
-spec fn exports(audit: Audit, entry: Entry, block: Size) -> Bool {
+pub spec fn exports(audit: Audit, entry: Entry, block: Size) -> Bool {
   entry.note is :undamaged(_)
     and audit.chains.get(entry.slot) is some(chain)
     and chain.blocks.has(block)
