@@ -1,5 +1,10 @@
 import glue
-import ./samples { audit_of, contacts_file, last, live, no_block, notes_file, slot_bytes }
+import ./audit
+import ./blocks
+import ./samples {
+  audit_of, block_bytes, contacts_file, last, live, no_block, notes_file, slot_bytes,
+}
+import ./slots
 
 const note = "\u{feff}Zoë\r\n\0 "
 
@@ -38,3 +43,55 @@ test "the old reader finds nobody in a deleted slot" {
 }
 
 expect OldReader.read("not a", "store", []) fails glue.LibraryError { .. }
+
+// The claims say that a difference stops the export. These tests are for the other side: damage
+// alone mustn't make the two readers differ, or it would cost the desk every contact.
+fn check_files(contacts: [u8], notes: [u8]) -> List<Entry> {
+  all_entries = entries.list(audit.Audit(slots.parse(contacts), blocks.parse(notes)))
+  check(contacts, notes, all_entries)
+  all_entries
+}
+
+test "both readers show every kind of broken character alike" {
+  // Each is at an edge of a range that UTF-8 treats differently.
+  starts: List<u8> = [0, 'a', 0x80, 0xc1, 0xc2, 0xdf, 0xe0, 0xe1, 0xed, 0xef, 0xf0, 0xf4, 0xf5]
+  followers: List<u8> = [0, 'a', 0x80, 0x8f, 0x90, 0x9f, 0xa0, 0xbf, 0xc2]
+  var names = starts.map(byte => List.filled(1, byte))
+  for _ in 0..3 {
+    names = names.flat_map(name => followers.map(byte => name + [byte]))
+  }
+
+  contacts = contacts_file(names.map(name => slot_bytes('L', name, no_block, "")))
+  expect check_files(contacts, notes_file(no_block, [])).size == 13 * 9 * 9 * 9
+}
+
+type Position = Int where 0 <= it < 600
+
+type Harm =
+  | contacts_byte(Position, u8)
+  | notes_byte(Position, u8)
+  | contacts_cut(Position)
+  | notes_cut(Position)
+
+test "no damage short of a wrong header makes the readers differ" (harms: List<Harm>) {
+  long = "x".repeat(121) + "€"
+  var contacts = contacts_file([live(1, long), slot_bytes('D', "Bob", 3, "b"), live(2, note)])
+  var notes = notes_file(3, [
+    last(long.bytes[122..]),
+    block_bytes(0, long.bytes[..122]),
+    last(note),
+    block_bytes(4, "b"),
+    last("c"),
+  ])
+
+  for harm in harms {
+    match harm {
+      :contacts_byte(at, byte) => if 8 + at < contacts.size { contacts[8 + at] = byte }
+      :notes_byte(at, byte) => if 8 + at < notes.size { notes[8 + at] = byte }
+      :contacts_cut(size) => contacts.truncate(8 + size)
+      :notes_cut(size) => notes.truncate(12 + size)
+    }
+
+    expect check_files(contacts, notes) succeeds
+  }
+}
