@@ -1,6 +1,7 @@
 #!/bin/sh
 # Runs the built program, $PROGRAM, on the sample in README.md.
 set -eu
+umask 0  # so that only the program can make the export private
 
 python3 -B "$(dirname "$0")/../legacy/make_sample.py" contacts notes
 code=0
@@ -22,4 +23,5 @@ diff - export/set-aside.json <<'END'
 END
 
 grep -qF '"note":"Prefers mornings."' export/contacts.json
+test "$(ls -l export | grep -c '^-rw-------')" = 3
 "$PROGRAM" --help | grep -q usage
