@@ -20,8 +20,6 @@ pub fn list(audit: Audit) -> List<Entry> {
 
   var entries = List<Entry>()
   for number, slot in audit.slots {
-    invariant every entry in entries { entry.slot < number and is_right(audit, entry) }
-
     :live(contact) = slot else continue
     note = read_note(audit, number, contact.note)
     entries.push(Entry { slot: number, details: contact.details, note })

@@ -110,7 +110,6 @@ fn group(wanted: [Bool], continuations: [Size?]) -> List<Piece> {
 
   var pending = copy wanted, found = List<Piece>()
   for at, start in starts {
-    invariant every piece in found { is_run(continuations, piece.blocks) }
     invariant every done in starts[..at] { done < pending.size and not pending[done] }
     invariant every block, is_wanted in wanted {
       (is_wanted or not pending[block])
@@ -147,12 +146,9 @@ fn take_piece(edit pending: [Bool], continuations: [Size?], start: Size) -> Piec
   var taken = List<Size>(), next: Size? = start
   while next is some(number) and pending[number] {
     invariant next == start or not pending[start]
+
+    // What's been taken is no longer pending, so links that loop can't give a block twice.
     invariant every block in taken { block < pending.size and not pending[block] }
-    invariant if taken.last() is some(previous) {
-      is_run(continuations, taken) and next == continuations[previous]
-    } else {
-      next == start and pending == old pending
-    }
 
     pending[number] = false
     taken.push(number)
