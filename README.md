@@ -50,22 +50,43 @@ It works in memory. 50,000 contacts with 30 MB of notes take a second and 240 MB
 
 ## What's proved, checked and tested
 
-**Proved,** for any slots and blocks, however damaged:
+**Proved,** for any two files, however damaged:
 
-- The audit ends, and gives every block exactly one class, as in the table above.
-- A note is released for export exactly when no other live contact's chain, nor the free list, has
-  any of its blocks, and they hold valid text of the saved size and checksum. It's then exactly that
-  text.
-- Each slot whose status byte says it's live is listed for export once, and no other slot is.
-- Every block that's neither free nor in a released note is in exactly one piece that's set aside,
-  and no other block is in any.
+- Each slot's status, details and note link, and each block's link and text, come from the bytes that
+  the format gives them.
+- The audit ends, and gives every block exactly one class, as in the table above. `audit.json` lists
+  each block once, under that class, and has the free list's true ending and the unreadable slots.
+- `contacts.json` has one row for each slot whose status byte says it's live, and for no other slot.
+  The row has that slot's details.
+- A row has a note exactly when no other live contact's chain, nor the free list, has any of its
+  blocks, and they hold valid text of the saved size and checksum. It's then exactly that text.
+  Otherwise the note is null, and `note_damage` names the right kind of damage.
+- Every block that's neither free nor in an exported note is in `set-aside.json` exactly once, and no
+  other block is there. A piece has its blocks' text, in the order of their links, and their exact
+  bytes in `hex` if those aren't UTF-8. Its `class` is that of each of its blocks, and `claimed_by`
+  has exactly the slots whose chains include them.
+- What's handed over to be saved is those three files, made from the two that the command line names,
+  and from the very entries that passed the comparison with the old reader. It goes to the `--out`
+  folder, and nothing else writes a file.
+- A run is called clean only if its export was saved, no slot was unreadable, no note was withheld,
+  and every block is free or in an exported note.
 
-**Checked on every run:** each undamaged entry equals the old reader's, character for character.
-It's proved that nothing is saved before that check has passed. The program can read only the two
-files, and write only the `--out` folder. The Python runs in a sandbox, and is given only their bytes.
+**Where the proofs stop:**
 
-**Only tested:** decoding the fields, links and text from the files' bytes, which kind of damage is
-named, the order, labels and text of the pieces that are set aside, turning the results into JSON,
-the summary and exit codes, that an export is whole or absent after a crash, and all of the Python.
+- They say what an export has if one is saved. That damage alone never stops one is only tested.
+- Each row is proved to be one line of JSON with the right values, and the lines to be joined by
+  commas between brackets. The names of the keys, and that the whole file parses, are only tested.
+- They follow the three files as far as `save` in `src/main.stet`, which is proved to ask for a new,
+  private folder. That it writes them there, whole or not at all, is only tested.
+- They take the format from the old module's description, and CRC-32 and UTF-8 from Stet's library.
+  Other text with the same size and checksum would pass for a note.
+
+**Checked on every run:** each undamaged entry equals the old reader's, character for character. The
+program can read only the two files, and write only the `--out` folder. The Python runs in a sandbox,
+and is given only their bytes.
+
+**Also only tested:** the order of the pieces that are set aside, and that they aren't split more than
+they need be; the summary, the messages and the exit codes, including those for an old reader that
+raises an exception, crashes or can't start; that sound files are called clean; and all of the Python.
 One test interrupts the old module's saves at random bytes, compares the classes with a separate
 model's, and checks that nobody gets another's note and that no deleted contact comes back.
