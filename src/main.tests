@@ -102,6 +102,22 @@ test "each kind of damage is enough for exit code 1" with scenarios {
   })
 }
 
+// An update stopped while it was writing a shorter name, or inside a character of the new one.
+test "a contact with garbled details is exported, but not called clean" with scenarios {
+  (name, shown) = each(
+    (concat(["Zoe Lee\0\0-Whitfield"]), `Zoe Lee\u0000\u0000-Whitfield`),
+    (concat(["Mü".bytes[..2], "ams"]), "M\u{fffd}ams"),
+  )
+
+  with_files(contacts_file([slot_bytes('L', name, no_block, "")]), notes_file(no_block, []), () => {
+    result = run_command(command)
+    expect result.exit_code == 1
+    expect result.stdout.starts_with("Contacts:  1 exported (1 garbled), 0 deleted, 0 unreadable\n")
+    expect read_file("export/audit.json") is some(file) and file.contains(`"garbled_slots":[0]`)
+    expect read_file("export/contacts.json") is some(rows) and rows.contains(shown)
+  })
+}
+
 test "files that are missing or of the wrong kind are refused" with scenarios {
   (arguments, message) = each(
     ("x notes", `"x": no such file or folder`),
