@@ -31,8 +31,8 @@
   reported by number and not exported, since it may have been deleted.
 - Text that's set aside may come from a deleted contact's note, if its blocks aren't classed as free.
 - A block that the file ends inside still counts, with as much of its text as is there.
-- Slots have no checksum over a contact's details. Those that an interrupted save left half written
-  are exported as the old reader shows them, with U+FFFD for a broken character.
+- Garbled details are exported as the old reader shows them, with U+FFFD for a broken character, and
+  the contact keeps its note. The summary counts garbled contacts only if there are any.
 - A piece that's set aside ends at a block that isn't full, or where the class or the claimants
   change. If it isn't valid UTF-8, its `text` has U+FFFD there, and `hex` has the exact bytes.
 - The summary counts an empty note as one that matches.

@@ -36,7 +36,9 @@ The `--out` folder mustn't exist yet. It gets three files, which only you can re
   `disputed`, `loops`, `cut_short`, or `overwritten` if it isn't the text that was saved.
 - `set-aside.json` has the text of orphaned and disputed blocks, and of the used blocks of damaged
   notes. `claimed_by` lists the slots whose chains lead there, but the text may be someone else's.
-- `audit.json` lists the blocks of each class, how the free list ends, and the unreadable slots.
+- `audit.json` lists the blocks of each class, how the free list ends, and the slots that are
+  unreadable or garbled. A garbled contact is exported, but needs checking by hand: one of its details
+  has a broken character or a zero byte inside it, which only an unfinished save leaves.
 
 | Exit code | Meaning |
 |-|-|
@@ -55,7 +57,8 @@ It works in memory. 50,000 contacts with 30 MB of notes take a second and 240 MB
 - Each slot's status, details and note link, and each block's link and text, come from the bytes that
   the format gives them.
 - The audit ends, and gives every block exactly one class, as in the table above. `audit.json` lists
-  each block once, under that class, and has the free list's true ending and the unreadable slots.
+  each block once, under that class, and has the free list's true ending and exactly the slots that
+  are unreadable or garbled.
 - `contacts.json` has one row for each slot whose status byte says it's live, and for no other slot.
   The row has that slot's details.
 - A row has a note exactly when no other live contact's chain, nor the free list, has any of its
@@ -68,8 +71,8 @@ It works in memory. 50,000 contacts with 30 MB of notes take a second and 240 MB
 - What's handed over to be saved is those three files, made from the two that the command line names,
   and from the very entries that passed the comparison with the old reader. It goes to the `--out`
   folder, and nothing else writes a file.
-- A run is called clean only if its export was saved, no slot was unreadable, no note was withheld,
-  and every block is free or in an exported note.
+- A run is called clean only if its export was saved, no slot was unreadable or garbled, no note was
+  withheld, and every block is free or in an exported note.
 
 **Where the proofs stop:**
 

@@ -74,7 +74,7 @@ test "damaged text is set aside, and every block is listed under its class" with
   ]
 
   classes = `{"used":[1],"free":[4],"orphaned":[2,3],"disputed":[0],`
-    + `"free_list_ending":"end_mark","unreadable_slots":[4]}`
+    + `"free_list_ending":"end_mark","unreadable_slots":[4],"garbled_slots":[]}`
 
   with_files(contacts, notes, () => {
     expect run_command(command).exit_code == 1

@@ -35,6 +35,7 @@ data AuditRow {
   disputed: List<Size>,
   free_list_ending: Text,
   unreadable_slots: List<Size>,
+  garbled_slots: List<Size>,
 }
 
 AuditRow is Json
@@ -184,6 +185,7 @@ spec fn shows_audit(file: [u8], audit: Audit) -> Bool {
       and are_positions_of(audit.classes, :orphaned, row.orphaned)
       and are_positions_of(audit.classes, :disputed, row.disputed)
       and are_positions_of(audit.slots, :unreadable, row.unreadable_slots)
+      and are_positions_of(audit.slots.map(slot => slot.is_garbled()), true, row.garbled_slots)
       and row.free_list_ending == audit.free_list.ending.name
   }
 }
@@ -200,6 +202,7 @@ fn audit_row(audit: Audit) -> AuditRow {
     disputed: positions_of(audit.classes, :disputed),
     free_list_ending: audit.free_list.ending.name,
     unreadable_slots: positions_of(audit.slots, :unreadable),
+    garbled_slots: positions_of(audit.slots.map(slot => slot.is_garbled()), true),
   }
 }
 
@@ -225,9 +228,12 @@ fn one_per_line(items: [Text]) -> Text {
 }
 
 pub fn has_damage(audit: Audit, all_entries: [Entry]) -> Bool {
-  // **If no damage is reported, nothing was left out of contacts.json.**
+  // **If no damage is reported, nothing was left out of contacts.json, or garbled in it.**
   claim if entries.are_entries_of(audit, all_entries) and not result {
     (every slot in audit.slots { slot is :live(_) | :deleted })
+      and (every slot in audit.slots {
+        if slot is :live(contact) { not contact.is_garbled }
+      })
       and (every entry in all_entries { entry.note is :undamaged(_) })
       and every block, class in audit.classes {
         class is :free or all_entries.any(entry => set_aside.exports(audit, entry, block))
@@ -235,6 +241,7 @@ pub fn has_damage(audit: Audit, all_entries: [Entry]) -> Bool {
   }
 
   audit.slots.has(:unreadable)
+    or audit.slots.any(slot => slot.is_garbled())
     or audit.free_list.ending is not :end_mark
     or audit.classes.any(class => class is :orphaned | :disputed)
     or all_entries.any(entry => entry.note is :withheld(_))
@@ -242,6 +249,8 @@ pub fn has_damage(audit: Audit, all_entries: [Entry]) -> Bool {
 
 // It has only counts, so that nothing from the files reaches the terminal.
 pub fn summary(audit: Audit, all_entries: [Entry]) -> Text {
+  garbled = audit.slots.count(slot => slot.is_garbled())
+  exported = "{all_entries.size} exported" + if garbled > 0 { " ({garbled} garbled)" } else { "" }
   deleted = audit.slots.count(slot => slot is :deleted)
   unreadable = audit.slots.count(slot => slot is :unreadable)
   withheld = all_entries.count(entry => entry.note is :withheld(_))
@@ -254,7 +263,7 @@ pub fn summary(audit: Audit, all_entries: [Entry]) -> Text {
   }
 
   """
-    Contacts:  {all_entries.size} exported, {deleted} deleted, {unreadable} unreadable
+    Contacts:  {exported}, {deleted} deleted, {unreadable} unreadable
     Notes:     {all_entries.size - withheld} match the old reader's, {withheld} withheld
     Blocks:    {classes.join(", ")}
     Free list: {free_list}

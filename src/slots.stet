@@ -7,11 +7,18 @@ const slot_size = 200
 // A deleted slot still holds a contact and a stale link to a note. Neither leaves this module.
 pub type Slot = live(Contact) | deleted | unreadable
 
-pub data Contact { details: Details, note: NoteLink }
+pub data Contact {
+  details: Details,
+  is_garbled: Bool,  // no finished save could have written these details
+  note: NoteLink,
+}
+
 pub data Details { name: Text, company: Text, phone: Text, email: Text }
 pub data NoteLink { first_block: u32, size: u16, checksum: u32 }
 
 pub data NotAContactsFile {}
+
+pub fn Slot.is_garbled(self) -> Bool { self is :live(contact) and contact.is_garbled }
 
 // A last slot that the file ends inside is included, as unreadable.
 pub fn parse(file: [u8]) -> List<Slot> {
@@ -60,12 +67,22 @@ spec fn is_contact_in(bytes: [u8], contact: Contact) -> Bool {
     and is_field_in(bytes[50..100], contact.details.company)
     and is_field_in(bytes[100..125], contact.details.phone)
     and is_field_in(bytes[125..189], contact.details.email)
+    and contact.is_garbled
+      != (could_be_saved(bytes[0..50])
+        and could_be_saved(bytes[50..100])
+        and could_be_saved(bytes[100..125])
+        and could_be_saved(bytes[125..189]))
     and contact.note.first_block == little_endian(bytes[189..193])
     and contact.note.size == little_endian(bytes[193..195])
     and contact.note.checksum == little_endian(bytes[195..199])
 }
 
 spec fn is_field_in(padded: [u8], field: Str) -> Bool { field == unpadded(padded).utf8_lossy() }
+
+// The old module saves only text that has no zero byte.
+spec fn could_be_saved(padded: [u8]) -> Bool {
+  unpadded(padded).utf8() is not none and not unpadded(padded).has(0)
+}
 
 spec fn unpadded(bytes: [u8]) -> [u8] {
   if bytes.last() == some(0) { unpadded(bytes[..bytes.size - 1]) } else { bytes }
@@ -78,29 +95,42 @@ fn parse_slot(bytes: [u8]) -> Slot {
   if bytes.size < slot_size { return :unreadable }
 
   match bytes[199] {
-    'L' => :live(Contact { details: parse_details(bytes), note: parse_note_link(bytes) })
+    'L' => :live(parse_contact(bytes))
     'D' => :deleted
     else => :unreadable
   }
 }
 
-fn parse_details(slot: [u8]) -> Details {
+fn parse_contact(slot: [u8]) -> Contact {
   require slot.size == slot_size
+  claim is_contact_in(slot, result)
 
-  Details {
-    name: parse_field(slot[..50]),
-    company: parse_field(slot[50..100]),
-    phone: parse_field(slot[100..125]),
-    email: parse_field(slot[125..189]),
+  name = parse_field(slot[..50])
+  company = parse_field(slot[50..100])
+  phone = parse_field(slot[100..125])
+  email = parse_field(slot[125..189])
+  Contact {
+    details: Details {
+      name: name.text,
+      company: company.text,
+      phone: phone.text,
+      email: email.text,
+    },
+    is_garbled: name.is_garbled or company.is_garbled or phone.is_garbled or email.is_garbled,
+    note: parse_note_link(slot),
   }
 }
 
-// A save that stops inside a character leaves invalid UTF-8, which shouldn't cost the contact.
-fn parse_field(padded: [u8]) -> Text {
-  claim is_field_in(padded, result)
+type Field { text: Text, is_garbled: Bool }
 
-  last = padded.find_last_where(byte => byte != 0) else return ""
-  padded[..last + 1].utf8_lossy()
+// A save that stops inside a character leaves invalid UTF-8, and one that stops inside the padding
+// leaves the end of a longer value after it. Neither should cost the contact.
+fn parse_field(padded: [u8]) -> Field {
+  claim is_field_in(padded, result.text) and result.is_garbled != could_be_saved(padded)
+
+  last = padded.find_last_where(byte => byte != 0) else return Field { text: "", is_garbled: false }
+  bytes = padded[..last + 1]
+  Field { text: bytes.utf8_lossy(), is_garbled: bytes.utf8() is none or bytes.has(0) }
 }
 
 fn parse_note_link(slot: [u8]) -> NoteLink {

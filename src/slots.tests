@@ -16,7 +16,7 @@ test "every field is read to its full width" {
   fields = concat([details.name, details.company, details.phone, details.email])
   note = NoteLink { first_block: 7, size: 9, checksum: 0xcbf4_3926 }
   expect parse(contacts_file([slot_bytes('L', fields, 7, "123456789")]))
-    == [:live(Contact { details, note })]
+    == [:live(Contact { details, is_garbled: false, note })]
 }
 
 test "only the padding is removed from a field" {
@@ -26,6 +26,17 @@ test "only the padding is removed from a field" {
 
 test "a field that was torn inside a character keeps the rest" {
   expect name_in(slot_bytes('L', "Zoë".bytes[..3], 0, "")) == "Zo\u{fffd}"
+}
+
+test "a broken character or a zero byte inside any field garbles a slot" {
+  (value, is_garbled) = each(
+    (concat(["Zoë".bytes[..3]]), true),
+    (concat(["Bo\0rt"]), true),
+    (concat(["Zo\u{fffd}"]), false),
+  )
+
+  fields = concat([padded("", each(0, 50, 100, 125)), value])
+  expect parse(contacts_file([slot_bytes('L', fields, 0, "")]))[0].is_garbled() == is_garbled
 }
 
 test "a slot with an unknown status, or none, is unreadable" {

@@ -53,7 +53,7 @@ def export(name, desks):
     files = {file.stem: json.loads(file.read_bytes()) for file in pathlib.Path(name).iterdir()}
     shown = [Contact(*(row[field] for field in FIELD_SIZES)) for row in files["contacts"]]
     assert shown == [desk.store.read(0) for desk in desks]
-    return result.returncode, files["audit"].get("garbled_slots", [])
+    return result.returncode, files["audit"]["garbled_slots"]
 
 
 rng = random.Random(1)
