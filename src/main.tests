@@ -83,6 +83,20 @@ test "damaged text is set aside, and every block is listed under its class" with
   })
 }
 
+// An update stopped once it had written the size of its shorter note, so the old one is all there.
+test "text beyond a block's size is set aside too" with scenarios {
+  note = "Owes 4,000 for March"
+  var block = last(note)
+  block[4] = 4
+  with_files(contacts_file([live(0, note)]), notes_file(no_block, [block]), () => {
+    expect run_command(command).exit_code == 1
+    piece = `{"class":"used","claimed_by":[0],"blocks":[0],"text":"Owes",`
+      + `"leftover":" 4,000 for March"}`
+
+    expect read_file("export/set-aside.json") == "[\n{piece}\n]\n"
+  })
+}
+
 test "each kind of damage is enough for exit code 1" with scenarios {
   (contacts, notes, line) = each(
     (contacts_file([padded("A", 9)]), notes_file(no_block, []), "0 deleted, 1 unreadable"),
