@@ -90,6 +90,19 @@ def model_classes(contacts, notes):
     return classes
 
 
+def check_no_byte_is_lost(notes, piece):
+    """Whatever their headers say, a piece has all that its blocks hold, apart from padding."""
+
+    def exact(text_key, hex_key):
+        if hex_key in piece:
+            return bytes.fromhex(piece[hex_key])
+        return piece.get(text_key, "").encode()
+
+    held = b"".join(notes[12 + 128 * block :][6:128] for block in piece["blocks"])
+    kept = exact("text", "hex") + exact("leftover", "leftover_hex")
+    assert kept.rstrip(b"\0") == held.rstrip(b"\0"), "some of a block's text wasn't set aside"
+
+
 def export(desk):
     with tempfile.TemporaryDirectory(dir=".") as name:
         folder = pathlib.Path(name)
@@ -124,6 +137,8 @@ def check(history, seen):
     set_aside = {name: [] for name in CLASSES}
     for piece in files["set-aside"]:
         set_aside[piece["class"]] += piece["blocks"]
+        check_no_byte_is_lost(history.desk.notes.getvalue(), piece)
+        seen["leftover"] += "leftover" in piece
     assert sorted(set_aside["orphaned"]) == classes["orphaned"]
     assert sorted(set_aside["disputed"]) == classes["disputed"]
     assert len(set_aside["used"]) + exported_blocks == len(classes["used"])
@@ -151,6 +166,7 @@ def main(history_count):
     # The histories have to reach real damage, or they would show little. Their loops come from
     # freeing a note twice, so those are on the free list, and a note that enters one is disputed.
     assert set(seen) >= {None, "disputed", "cut_short", "overwritten", "free list loops"}, seen
+    assert seen["leftover"], seen
 
 
 if __name__ == "__main__":
