@@ -34,7 +34,9 @@
 - Garbled details are exported as the old reader shows them, with U+FFFD for a broken character, and
   the contact keeps its note. The summary counts garbled contacts only if there are any.
 - A piece that's set aside ends at a block that isn't full, or where the class or the claimants
-  change. If it isn't valid UTF-8, its `text` has U+FFFD there, and `hex` has the exact bytes.
+  change. If it isn't valid UTF-8, its `text` has U+FFFD there, and `hex` has the exact bytes. Its
+  `leftover` has `leftover_hex` in the same way.
+- A leftover is never part of a note, so one in an exported note's block isn't exported.
 - The summary counts an empty note as one that matches.
 - The storage module refuses a field or a note that the format can't hold, and never truncates it.
   A note can have 65,535 bytes.

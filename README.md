@@ -36,6 +36,7 @@ The `--out` folder mustn't exist yet. It gets three files, which only you can re
   `disputed`, `loops`, `cut_short`, or `overwritten` if it isn't the text that was saved.
 - `set-aside.json` has the text of orphaned and disputed blocks, and of the used blocks of damaged
   notes. `claimed_by` lists the slots whose chains lead there, but the text may be someone else's.
+  If a save stopped before it had wiped the rest of a block, `leftover` has that older text.
 - `audit.json` lists the blocks of each class, how the free list ends, and the slots that are
   unreadable or garbled. A garbled contact is exported, but needs checking by hand: one of its details
   has a broken character or a zero byte inside it, which only an unfinished save leaves.
@@ -54,8 +55,8 @@ It works in memory. 50,000 contacts with 30 MB of notes take a second and 240 MB
 
 **Proved,** for any two files, however damaged:
 
-- Each slot's status, details and note link, and each block's link and text, come from the bytes that
-  the format gives them.
+- Each slot's status, details and note link, and each block's link, text and leftover, come from the
+  bytes that the format gives them.
 - The audit ends, and gives every block exactly one class, as in the table above. `audit.json` lists
   each block once, under that class, and has the free list's true ending and exactly the slots that
   are unreadable or garbled.
@@ -65,9 +66,9 @@ It works in memory. 50,000 contacts with 30 MB of notes take a second and 240 MB
   blocks, and they hold valid text of the saved size and checksum. It's then exactly that text.
   Otherwise the note is null, and `note_damage` names the right kind of damage.
 - Every block that's neither free nor in an exported note is in `set-aside.json` exactly once, and no
-  other block is there. A piece has its blocks' text, in the order of their links, and their exact
-  bytes in `hex` if those aren't UTF-8. Its `class` is that of each of its blocks, and `claimed_by`
-  has exactly the slots whose chains include them.
+  other block is there. A piece has its blocks' text, in the order of their links, and any leftover
+  after it, with the exact bytes in hex if those aren't UTF-8. Its `class` is that of each of its
+  blocks, and `claimed_by` has exactly the slots whose chains include them.
 - What's handed over to be saved is those three files, made from the two that the command line names,
   and from the very entries that passed the comparison with the old reader. It goes to the `--out`
   folder, and nothing else writes a file.

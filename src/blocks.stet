@@ -1,4 +1,5 @@
 // Reads the notes file, and follows its chains. legacy/contact_store.py describes the format.
+import ./padding
 
 const magic = "NOTEBLK1"
 const header_size = 12
@@ -8,7 +9,12 @@ const no_block = 0xffff_ffff
 pub const capacity = 122
 
 pub data NotesFile { first_free: u32, blocks: List<Block> }
-pub data Block { next: u32, text: List<u8> }
+
+pub data Block {
+  next: u32,
+  text: List<u8>,
+  leftover: List<u8> = [],  // older text beyond the block's size, which a save didn't get to wipe
+}
 
 // Why a chain goes no further.
 pub type Ending = end_mark | missing_block | loops | at_limit
@@ -45,10 +51,14 @@ pub spec fn are_notes_in(file: [u8], notes: NotesFile) -> Bool {
 }
 
 spec fn is_block_in(bytes: [u8], block: Block) -> Bool {
-  if bytes.size < 6 { return block.next == 0xffff_ffff and block.text.is_empty() }
+  if bytes.size < 6 {
+    return block.next == 0xffff_ffff and block.text.is_empty() and block.leftover.is_empty()
+  }
 
+  text_end = min(6 + little_endian(bytes[4..6]), bytes.size)
   block.next == little_endian(bytes[0..4])
-    and block.text == bytes[6..min(6 + little_endian(bytes[4..6]), bytes.size)]
+    and block.text == bytes[6..text_end]
+    and block.leftover == padding.unpadded(bytes[text_end..])
 }
 
 fn parse_block(bytes: [u8]) -> Block {
@@ -57,7 +67,8 @@ fn parse_block(bytes: [u8]) -> Block {
   (some(next), some(size)) = (bytes.le32(0), bytes.le16(4))
     else return Block { next: no_block, text: [] }
 
-  Block { next, text: copy bytes[text_offset..].first_items(size) }
+  text = bytes[text_offset..].first_items(size)
+  Block { next, text: copy text, leftover: copy padding.strip(bytes[text_offset + text.size..]) }
 }
 
 // Returns the blocks that the links from `first` lead through, each once, and at most `limit`.

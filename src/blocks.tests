@@ -22,6 +22,13 @@ test "a size that's too large doesn't reach into the next block" {
   expect parse(file).blocks[0].text.size == 122
 }
 
+test "what's beyond a block's size is left over, without the padding" {
+  var file = notes_file(no_block, [block_bytes(no_block, "new\0\0 of the old")])
+  file[16] = 3
+  expect parse(file).blocks
+    == [Block { next: no_block, text: copy "new".bytes, leftover: copy "\0\0 of the old".bytes }]
+}
+
 test "a chain says why it ended" {
   blocks = linked([2, 9, no_block, 4, 3])
   expect follow(blocks, 0, 5) == Chain { blocks: [0, 2], ending: :end_mark }

@@ -97,6 +97,18 @@ test "text beyond a block's size is set aside too" with scenarios {
   })
 }
 
+test "a block's size may fall inside a character of its older text" with scenarios {
+  var block = last("Zoë!")
+  block[4] = 3
+  with_files(contacts_file([]), notes_file(no_block, [block]), () => {
+    expect run_command(command).exit_code == 1
+    piece = `{"class":"orphaned","claimed_by":[],"blocks":[0],"text":"Zo�","hex":"5a6fc3",`
+      + `"leftover":"�!","leftover_hex":"ab21"}`
+
+    expect read_file("export/set-aside.json") == "[\n{piece}\n]\n"
+  })
+}
+
 test "each kind of damage is enough for exit code 1" with scenarios {
   (contacts, notes, line) = each(
     (contacts_file([padded("A", 9)]), notes_file(no_block, []), "0 deleted, 1 unreadable"),

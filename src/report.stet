@@ -23,7 +23,9 @@ data PieceRow {
   claimed_by: List<Size>,
   blocks: List<Size>,
   text: Text,
-  hex: Text?,  // the exact bytes, if they aren't valid UTF-8
+  hex: Text?,       // the exact bytes, if they aren't valid UTF-8
+  leftover: Text?,  // the last block's, since the others are full
+  leftover_hex: Text?,
 }
 
 PieceRow is Json
@@ -132,15 +134,24 @@ spec fn lists_pieces(file: Str, audit: Audit, all_entries: [Entry]) -> Bool {
 // The labels are true of each of the piece's blocks, and none of its bytes is lost.
 spec fn shows_piece(line: Str, audit: Audit, piece: Piece) -> Bool {
   bytes = blocks.text_of(audit.notes.blocks, piece.blocks)
+  last = piece.blocks.last() else return false
+  last_block = audit.notes.blocks.get(last) else return false
   any row: PieceRow {
     json.spells(line, row)
       and row.blocks == piece.blocks
       and (every block in piece.blocks { is_labeled(row, audit, block) })
-      and row.text == bytes.utf8_lossy()
-      and match row.hex {
-        none => row.text.bytes == bytes
-        some(digits) => bytes.utf8() is none and codec.hex_decoded(digits) == some(bytes)
+      and shows_bytes(row.text, row.hex, bytes)
+      and match row.leftover {
+        none => last_block.leftover.is_empty() and row.leftover_hex is none
+        some(text) => shows_bytes(text, row.leftover_hex, last_block.leftover)
       }
+  }
+}
+
+spec fn shows_bytes(text: Str, hex: Text?, bytes: [u8]) -> Bool {
+  text == bytes.utf8_lossy() and match hex {
+    none => text.bytes == bytes
+    some(digits) => bytes.utf8() is none and codec.hex_decoded(digits) == some(bytes)
   }
 }
 
@@ -160,13 +171,20 @@ fn piece_line(audit: Audit, piece: Piece) -> Text {
 fn piece_row(audit: Audit, piece: Piece) -> PieceRow {
   first = piece.blocks[0]
   bytes = blocks.joined_text(audit.notes.blocks, piece.blocks)
+  leftover = audit.notes.blocks[piece.blocks[piece.blocks.size - 1]].leftover
   PieceRow {
     class: audit.classes[first].name,
     claimed_by: audit.claimants[first],
     blocks: piece.blocks,
     text: bytes.utf8_lossy(),
-    hex: if bytes.utf8() is none { codec.hex(bytes) } else { none },
+    hex: hex_unless_text(bytes),
+    leftover: if leftover.is_empty() { none } else { leftover.utf8_lossy() },
+    leftover_hex: hex_unless_text(leftover),
   }
+}
+
+fn hex_unless_text(bytes: [u8]) -> Text? {
+  if bytes.utf8() is none { codec.hex(bytes) } else { none }
 }
 
 fn audit_json(audit: Audit) -> Text {

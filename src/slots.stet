@@ -1,4 +1,5 @@
 // Reads the contacts file. legacy/contact_store.py describes the format.
+import ./padding { unpadded }
 
 const magic = "CONTACT1"
 const header_size = 8
@@ -84,10 +85,6 @@ spec fn could_be_saved(padded: [u8]) -> Bool {
   unpadded(padded).utf8() is not none and not unpadded(padded).has(0)
 }
 
-spec fn unpadded(bytes: [u8]) -> [u8] {
-  if bytes.last() == some(0) { unpadded(bytes[..bytes.size - 1]) } else { bytes }
-}
-
 fn parse_slot(bytes: [u8]) -> Slot {
   require bytes.size <= slot_size
   claim is_slot_in(bytes, result)
@@ -128,8 +125,7 @@ type Field { text: Text, is_garbled: Bool }
 fn parse_field(padded: [u8]) -> Field {
   claim is_field_in(padded, result.text) and result.is_garbled != could_be_saved(padded)
 
-  last = padded.find_last_where(byte => byte != 0) else return Field { text: "", is_garbled: false }
-  bytes = padded[..last + 1]
+  bytes = padding.strip(padded)
   Field { text: bytes.utf8_lossy(), is_garbled: bytes.utf8() is none or bytes.has(0) }
 }
 
