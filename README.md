@@ -73,7 +73,7 @@ It works in memory. 50,000 contacts with 30 MB of notes take a second and 240 MB
   and from the very entries that passed the comparison with the old reader. It goes to the `--out`
   folder, and nothing else writes a file.
 - A run is called clean only if its export was saved, no slot was unreadable or garbled, no note was
-  withheld, and every block is free or in an exported note.
+  withheld, the free list ends properly, and every block is free or in an exported note.
 
 **Where the proofs stop:**
 

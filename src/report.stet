@@ -195,6 +195,7 @@ fn audit_json(audit: Audit) -> Text {
 
 // **Each block is listed under its own class, once, and under no other.**
 spec fn shows_audit(file: [u8], audit: Audit) -> Bool {
+  is_garbled = audit.slots.map(slot => slot is :live(contact) and contact.is_garbled)
   any row: AuditRow {
     file.last() == some('\n')
       and json.spells(file[..file.size - 1], row)
@@ -203,7 +204,7 @@ spec fn shows_audit(file: [u8], audit: Audit) -> Bool {
       and are_positions_of(audit.classes, :orphaned, row.orphaned)
       and are_positions_of(audit.classes, :disputed, row.disputed)
       and are_positions_of(audit.slots, :unreadable, row.unreadable_slots)
-      and are_positions_of(audit.slots.map(slot => slot.is_garbled()), true, row.garbled_slots)
+      and are_positions_of(is_garbled, true, row.garbled_slots)
       and row.free_list_ending == audit.free_list.ending.name
   }
 }
@@ -253,6 +254,7 @@ pub fn has_damage(audit: Audit, all_entries: [Entry]) -> Bool {
         if slot is :live(contact) { not contact.is_garbled }
       })
       and (every entry in all_entries { entry.note is :undamaged(_) })
+      and audit.free_list.ending is :end_mark
       and every block, class in audit.classes {
         class is :free or all_entries.any(entry => set_aside.exports(audit, entry, block))
       }
