@@ -7,10 +7,24 @@
   have to follow. The format's note checksum matters most. Without one, no reader could tell that a
   chain which looks sound has been refilled with someone else's text of the same length.
 - **Should a deleted contact's leftover note be set aside?** An interrupted deletion leaves its
-  blocks orphaned. The spec asks both that orphaned text is set aside and that deleted contacts stay
-  deleted. For now the text is set aside, with nothing that says whose it was.
+  blocks orphaned, and so does an interrupted save that was reusing them, even long after a proper
+  deletion. The spec asks both that orphaned text is set aside and that deleted contacts stay deleted.
+  For now the text is set aside, with nothing that says whose it was. The files don't record that, so
+  the alternative is to set aside no text, and list only the blocks' numbers.
 - **Should what survives of a damaged note be exported with its contact?** For now it isn't, since
   the checksum can't vouch for part of a note. It's set aside for a person to read.
+- **Is there a backup to check details against?** Slots have no checksum. An update from 555-0101 to
+  555-0999 that stops partway can leave 555-0901, which is exported and called clean. Likewise, a
+  stale chain that's refilled with other text of the same size and CRC-32 passes for the note, which
+  by accident is one case in four billion. No reader of these two files could tell either.
+- **Should an unreadable slot's details be set aside?** An add that stops at its last byte leaves a
+  whole contact with no status. For now only the slot's number is reported, so that a deleted contact
+  whose status was damaged can't come back.
+- **Should contacts be exported when the notes file is empty or its header is damaged?** For now the
+  files are refused, as the old reader refuses them. The alternative is to export the contacts,
+  uncompared and with every note withheld.
+- **Should the old reader have a time limit?** It has none, so if it hung, the command would too. No
+  file is known to make it hang, and a limit could refuse a large, sound one on a slow machine.
 
 ## Rules that must always hold
 

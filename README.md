@@ -10,7 +10,8 @@ The old storage module is `legacy/contact_store.py`, which also describes the fi
 ## Running it
 
 Building needs Python 3.11 or later and a C compiler. Keep the folder `contact-notes.foreign`, which
-holds the old reader, beside the program.
+holds the old reader, beside the program. Close the old contact manager first, since a save between
+the reading of the two files looks like damage.
 
     stet build -o tmp/contact-notes
     python3 legacy/make_sample.py tmp/contacts.dat tmp/notes.dat
@@ -49,7 +50,13 @@ The `--out` folder mustn't exist yet. It gets three files, which only you can re
 | 3 | The old reader disagreed, failed or crashed, so nothing was exported |
 | 4 | The export couldn't be saved, or its summary couldn't be printed |
 
-It works in memory. 50,000 contacts with 30 MB of notes take a second and 240 MB.
+Exit code 0 doesn't vouch for a contact's details, which have no checksum. An update that stopped
+partway may leave a plausible mix of old and new, such as half of each phone number.
+
+The export is written in a private folder beside `--out`, `.partial-tree-of-NAME`, and then moved. A
+run that's killed may leave part of it there, until the next run with the same `--out` removes it.
+
+It works in memory. 50,000 contacts with 30 MB of notes take a second or two, and 280 MB.
 
 ## What's proved, checked and tested
 
@@ -77,7 +84,8 @@ It works in memory. 50,000 contacts with 30 MB of notes take a second and 240 MB
 
 **Where the proofs stop:**
 
-- They say what an export has if one is saved. That damage alone never stops one is only tested.
+- They say what an export has if one is saved. Nothing is exported if either file's header is
+  damaged. That other damage never stops an export is only tested.
 - Each row is proved to be one line of JSON with the right values, and the lines to be joined by
   commas between brackets. The names of the keys, and that the whole file parses, are only tested.
 - They follow the three files as far as `save` in `src/main.stet`, which is proved to ask for a new,
@@ -86,11 +94,12 @@ It works in memory. 50,000 contacts with 30 MB of notes take a second and 240 MB
   Other text with the same size and checksum would pass for a note.
 
 **Checked on every run:** each undamaged entry equals the old reader's, character for character. The
-program can read only the two files, and write only the `--out` folder. The Python runs in a sandbox,
-and is given only their bytes.
+program can read only the two files, and write only the `--out` folder and its partial copy. The
+Python runs in a sandbox, and is given only their bytes.
 
 **Also only tested:** the order of the pieces that are set aside, and that they aren't split more than
 they need be; the summary, the messages and the exit codes, including those for an old reader that
 raises an exception, crashes or can't start; that sound files are called clean; and all of the Python.
 One test interrupts the old module's saves at random bytes, compares the classes with a separate
-model's, and checks that nobody gets another's note and that no deleted contact comes back.
+model's, and checks that nobody gets another's note and that no deleted contact comes back. Another stops
+updates at every byte of a slot, and asks the old module which results it could have saved.
