@@ -1,4 +1,5 @@
-// Reads the notes file, and follows its chains. legacy/contact_store.py describes the format.
+// Reads and writes the notes file, and follows its chains. legacy/contact_store.py describes the
+// format.
 import ./padding
 
 const magic = "NOTEBLK1"
@@ -132,4 +133,35 @@ pub fn joined_text(blocks: [Block], numbers: [Size]) -> List<u8> {
 
 pub spec fn text_of(blocks: [Block], numbers: [Size]) -> [u8] {
   numbers.flat_map(number => if number < blocks.size { blocks[number].text } else { [] })
+}
+
+// Puts a note in new blocks, as the old module does when none is free. Returns the link to them.
+pub fn add_note(edit blocks: List<Block>, note: [u8]) -> u32 {
+  first = blocks.size
+  count = note.size.ceil_div(capacity)
+  for step in 0..count {
+    next = if step + 1 < count { u32(first + step + 1) } else { no_block }
+    blocks.push(Block { next, text: copy note[step * capacity..].first_items(capacity) })
+  }
+
+  if count > 0 { u32(first) } else { no_block }
+}
+
+// Returns a file with these blocks and an empty free list.
+pub fn encode(blocks: [Block]) -> List<u8> {
+  var file = copy magic.bytes
+  file.put_le32(no_block)
+  for block in blocks { file.extend(encode_block(block)) }
+  file
+}
+
+fn encode_block(block: Block) -> List<u8> {
+  require block.text.size <= capacity
+
+  var bytes = List<u8>()
+  bytes.put_le32(block.next)
+  bytes.put_le16(u16(block.text.size))
+  bytes.extend(block.text)
+  bytes.grow_to(block_size, 0)
+  bytes
 }

@@ -1,9 +1,10 @@
-// Reads the contacts file. legacy/contact_store.py describes the format.
+// Reads and writes the contacts file. legacy/contact_store.py describes the format.
 import ./padding { unpadded }
 
 const magic = "CONTACT1"
 const header_size = 8
 const slot_size = 200
+const details_size = 189
 
 // A deleted slot still holds a contact and a stale link to a note. Neither leaves this module.
 pub type Slot = live(Contact) | deleted | unreadable
@@ -137,4 +138,34 @@ fn parse_note_link(slot: [u8]) -> NoteLink {
     size: slot.le16(193) else never,
     checksum: slot.le32(195) else never,
   }
+}
+
+// Returns a file with a slot for each link. A live one gets its details from the same slot of
+// `given_file`, as bytes, since a garbled detail's text has lost some. One with no link is deleted.
+pub fn encode(given_file: [u8], links: [NoteLink?]) -> List<u8> {
+  var file = copy magic.bytes
+  for number, link in links {
+    start = header_size + number * slot_size
+    match link {
+      some(note) => file.extend(live_slot(given_file[start..start + details_size], note))
+      none => file.extend(deleted_slot())
+    }
+  }
+
+  file
+}
+
+fn live_slot(details: [u8], note: NoteLink) -> List<u8> {
+  var bytes = copy details
+  bytes.put_le32(note.first_block)
+  bytes.put_le16(note.size)
+  bytes.put_le32(note.checksum)
+  bytes.push('L')
+  bytes
+}
+
+fn deleted_slot() -> List<u8> {
+  var bytes = List.filled(slot_size - 1, u8(0))
+  bytes.push('D')
+  bytes
 }
