@@ -69,13 +69,27 @@ spec fn is_only_in(audit: Audit, slot: Size, block: Size) -> Bool {
   }
 }
 
-fn read_note(audit: Audit, slot: Size, link: NoteLink) -> Note {
+pub fn read_note(audit: Audit, slot: Size, link: NoteLink) -> Note {
   proved require slot < audit.slots.size
   claim is_right_note(audit, slot, link, result)
 
-  chain = audit.chains[slot]
-  if chain.blocks.any(block => audit.classes[block] is :disputed) { return :withheld(:disputed) }
+  if is_disputed(audit, slot) { :withheld(:disputed) } else { read_chain(audit, slot, link) }
+}
 
+// Returns a disputed note's text, if that's exactly what was saved. It's still withheld.
+pub fn restorable_text(audit: Audit, slot: Size) -> Text? {
+  some(:live(contact)) = audit.slots.get(slot) else return none
+  if not is_disputed(audit, slot) { return none }
+  if read_chain(audit, slot, contact.note) is :undamaged(text) { text } else { none }
+}
+
+fn is_disputed(audit: Audit, slot: Size) -> Bool {
+  audit.chains[slot].blocks.any(block => audit.classes[block] is :disputed)
+}
+
+// Judges a note by its own chain alone, whoever else claims those blocks.
+fn read_chain(audit: Audit, slot: Size, link: NoteLink) -> Note {
+  chain = audit.chains[slot]
   bytes = blocks.joined_text(audit.notes.blocks, chain.blocks)
   if bytes.size < link.size {
     return :withheld(if chain.ending is :loops { :loops } else { :cut_short })

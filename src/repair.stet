@@ -1,0 +1,43 @@
+// Decides what a repair does with each slot.
+import ./audit { Audit }
+import ./entries
+import ./pair { Pair }
+
+const removal_notice = "[Note removed by repair]"
+
+pub type Action =
+  | kept(Text)
+  | removed(is_restorable: Bool)
+  | wiped    // the slot was deleted
+  | cleared  // the slot was unreadable
+
+// Returns the slot's note in the repaired pair, or none if it's a deleted slot there.
+pub fn Action.note(self) -> Text? {
+  match self {
+    :kept(text) => text
+    :removed(_) => removal_notice
+    :wiped | :cleared => none
+  }
+}
+
+pub data Repair {
+  actions: List<Action>,  // one for each slot
+  pair: Pair,
+}
+
+// `audit` is that of `contacts_file` and its notes file.
+pub fn make(contacts_file: [u8], audit: Audit) -> Repair {
+  actions = List.filled_by(audit.slots.size, slot => action_for(audit, slot))
+  Repair { pair: pair.write(contacts_file, actions.map(action => action.note())), actions }
+}
+
+fn action_for(audit: Audit, slot: Size) -> Action {
+  match audit.slots[slot] {
+    :deleted => :wiped
+    :unreadable => :cleared
+    :live(contact) => match entries.read_note(audit, slot, contact.note) {
+      :undamaged(text) => :kept(text)
+      :withheld(_) => :removed(entries.restorable_text(audit, slot) is not none)
+    }
+  }
+}
