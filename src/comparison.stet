@@ -27,6 +27,17 @@ pub fn check(contacts_file: [u8], notes_file: [u8], all_entries: [Entry]) {
   }
 }
 
+// As `check`, and also fails unless the old reader lists just these entries' slots as live.
+pub fn check_exactly(contacts_file: [u8], notes_file: [u8], all_entries: [Entry]) {
+  check(contacts_file, notes_file, all_entries)
+
+  ours = Set.of(all_entries.map(entry => entry.slot))
+  theirs = Set.of(OldReader.live_slots(contacts_file, notes_file))
+  for slot in ours.union(theirs) {
+    if ours.has(slot) != theirs.has(slot) { fail Mismatch { slot } }
+  }
+}
+
 fn as_old_entry(entry: Entry) -> OldEntry? {
   :undamaged(note) = entry.note else return none
   details = entry.details

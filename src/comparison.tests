@@ -1,6 +1,7 @@
 import glue
 import ./audit
 import ./blocks
+import ./repair
 import ./samples {
   audit_of, block_bytes, contacts_file, last, live, no_block, notes_file, slot_bytes,
 }
@@ -42,13 +43,37 @@ test "the old reader finds nobody in a deleted slot" {
   expect OldReader.read(contacts, notes_file(no_block, []), [0, 1]) == [none, none]
 }
 
+// Only Ann, in slot 1, is intended to be live.
+fn check_exactly_with(statuses: [u8]) {
+  slot_list = statuses.map(status => slot_bytes(status, "Ann", no_block, ""))
+  details = slots.Details { name: "Ann", company: "", phone: "", email: "" }
+  intended = [Entry { slot: 1, details, note: :undamaged("") }]
+  check_exactly(contacts_file(slot_list), notes_file(no_block, []), intended)
+}
+
+test "an exact check finds a contact that's missing, or that shouldn't be there" {
+  check_exactly_with("DLD")
+  expect check_exactly_with("LLD") fails Mismatch { slot: 0 }
+  expect check_exactly_with("DDD") fails Mismatch { slot: 1 }
+  expect check_exactly_with("DLDL") fails Mismatch { slot: 3 }
+
+  OldReader.live_slots.answer_next([])
+  expect check_exactly_with("DLD") fails Mismatch { slot: 1 }
+}
+
 expect OldReader.read("not a", "store", []) fails glue.LibraryError { .. }
 
 // The claims say that a difference stops the export. These tests are for the other side: damage
-// alone mustn't make the two readers differ, or it would cost the desk every contact.
+// alone mustn't make the two readers differ, or it would cost the desk every contact. Nor may
+// it make them differ about the repaired pair.
 fn check_files(contacts: [u8], notes: [u8]) -> List<Entry> {
-  all_entries = entries.list(audit.Audit(slots.parse(contacts), blocks.parse(notes)))
+  given = audit.Audit(slots.parse(contacts), blocks.parse(notes))
+  all_entries = entries.list(given)
   check(contacts, notes, all_entries)
+
+  repaired = repair.make(contacts, given)
+  intended = repair.intended_entries(given, repaired.actions)
+  check_exactly(repaired.pair.contacts_file, repaired.pair.notes_file, intended)
   all_entries
 }
 

@@ -11,6 +11,10 @@ def read(contacts_file, notes_file, slots):
     return [_read_entry(store, slot) for slot in slots]
 
 
+def live_slots(contacts_file, notes_file):
+    return ContactStore(io.BytesIO(contacts_file), io.BytesIO(notes_file)).live_slots()
+
+
 def _read_entry(store, slot):
     try:
         contact = store.read(slot)

@@ -8,4 +8,6 @@ pub port OldReader {
   // save. An entry is none if the old reader finds no contact in that slot.
   read(contacts_file: [u8], notes_file: [u8], slots: [Size]) readonly -> List<OldEntry?>
     fails glue.LibraryError
+
+  live_slots(contacts_file: [u8], notes_file: [u8]) readonly -> List<Size> fails glue.LibraryError
 }

@@ -1,6 +1,6 @@
 // Decides what a repair does with each slot.
 import ./audit { Audit }
-import ./entries
+import ./entries { Entry }
 import ./pair { Pair }
 
 const removal_notice = "[Note removed by repair]"
@@ -40,4 +40,16 @@ fn action_for(audit: Audit, slot: Size) -> Action {
       :withheld(_) => :removed(entries.restorable_text(audit, slot) is not none)
     }
   }
+}
+
+// Returns what a reader should find in the repaired pair. It doesn't look at the pair.
+pub fn intended_entries(audit: Audit, actions: [Action]) -> List<Entry> {
+  var intended = List<Entry>()
+  for number, slot in audit.slots {
+    if slot is :live(contact) and actions[number].note() is some(text) {
+      intended.push(Entry { slot: number, details: contact.details, note: :undamaged(text) })
+    }
+  }
+
+  intended
 }
