@@ -1,6 +1,7 @@
-// contact-notes CONTACTS NOTES --out FOLDER
+// contact-notes CONTACTS NOTES --out FOLDER [--repair]
 //
 // Audits the old contact manager's two files, and exports what can be trusted to a new folder.
+// A repair adds a sound pair of files to that folder.
 import cli
 import file_trees
 import glue
@@ -12,7 +13,8 @@ import ./blocks
 import ./comparison
 import ./entries { Entry }
 import ./old_reader { OldReader }
-import ./report
+import ./repair { Repair }
+import ./report { File }
 import ./slots
 
 // **What's saved is what the old reader confirmed,** in the two files that the command line names.
@@ -43,7 +45,7 @@ spec fn is_export_of(
   contacts_file: [u8],
   notes_file: [u8],
   all_entries: [Entry],
-  export: [(Text, Text)],
+  export: [File],
 ) -> Bool {
   any audit: Audit {
     slots.are_slots_in(contacts_file, audit.slots)
@@ -64,6 +66,7 @@ data Options {
   contacts: cli.File,
   notes: cli.File,
   out: cli.File,  // the folder to create for the export
+  repair: Bool,   // add a sound pair of files, and a list of what to follow up
 }
 
 Options is cli.Cli {
@@ -84,9 +87,10 @@ fn read(file: cli.File) -> List<u8> {
   io.read(file.path()) catch e { fail Failure { outcome: :bad_input, message: "{e}" } }
 }
 
-fn confirm(contacts_file: [u8], notes_file: [u8], all_entries: [Entry]) {
+// `place` ends the message, to say which files the old reader was given.
+fn confirm(place: Str, compare: fn() fails comparison.Mismatch | glue.LibraryError) {
   // If the old reader's process dies, the call to it panics.
-  tasks.isolated(() => comparison.check(contacts_file, notes_file, all_entries)) catch e {
+  tasks.isolated(() => compare()) catch e {
     problem = match e {
       comparison.Mismatch(mismatch) => "reads slot {mismatch.slot} differently"
       glue.LibraryError(error) => "failed with \"{error.message}\""
@@ -95,12 +99,19 @@ fn confirm(contacts_file: [u8], notes_file: [u8], all_entries: [Entry]) {
 
     fail Failure {
       outcome: :not_confirmed,
-      message: "nothing was exported: the old reader {problem}",
+      message: "nothing was exported: the old reader {problem}{place}",
     }
   }
 }
 
-fn save(folder: cli.File, files: [(Text, Text)]) {
+fn confirm_repair(audit: Audit, repaired: Repair) {
+  intended = repair.intended_entries(audit, repaired.actions)
+  confirm(" in the repaired files", () => {
+    comparison.check_exactly(repaired.pair.contacts_file, repaired.pair.notes_file, intended)
+  })
+}
+
+fn save(folder: cli.File, files: [File]) {
   claim before file_trees.save_tree_with(path, _, _) { path == folder.path() }
 
   options = system.TreeOptions { max_total_bytes: Size.largest() }
@@ -135,9 +146,17 @@ fn run(options: Options) -> Outcome {
 
   audit = Audit(all_slots, notes)
   all_entries = entries.list(audit)
-  confirm(contacts_file, notes_file, all_entries)
-  save(options.out, report.files(audit, all_entries))
-  io.write_stdout(report.summary(audit, all_entries) + "\n") catch e {
+  confirm("", () => comparison.check(contacts_file, notes_file, all_entries))
+  var files = report.files(audit, all_entries), summary = report.summary(audit, all_entries)
+  if options.repair {
+    repaired = repair.make(contacts_file, audit)
+    confirm_repair(audit, repaired)
+    files.append(report.repair_files(audit, repaired))
+    summary.add("\n" + report.repair_summary(repaired.actions))
+  }
+
+  save(options.out, files)
+  io.write_stdout(summary + "\n") catch e {
     fail Failure {
       outcome: :output_lost,
       message: "the export is saved, but its summary was lost: {e}",

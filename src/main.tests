@@ -3,12 +3,13 @@ import server/scenarios {
   CommandResult, check_all_or_nothing, check_concurrent, read_file, read_file_bytes, run_command,
   start_command,
 }
-import ./old_reader { OldReader }
+import ./old_reader { OldEntry, OldReader }
 import ./samples {
   block_bytes, contacts_file, last, live, no_block, notes_file, padded, slot_bytes,
 }
 
 const command = "contacts notes --out export"
+const repair_command = "{command} --repair"
 
 fn with_files(contacts: [u8], notes: [u8], scene: fn()) {
   scenarios.run(main, autostart: false, files: [("contacts", contacts), ("notes", notes)], scene)
@@ -218,4 +219,141 @@ test "whatever fails, the export is whole or absent" with scenarios {
 
 test "two exports to one folder act as if one ran after the other" with scenarios {
   with_sound_files(() => check_concurrent(command, command, busy: ["in progress"]))
+}
+
+const notice = "[Note removed by repair]"
+const usual_files = ["contacts.json", "set-aside.json", "audit.json"]
+const repair_files = ["contacts.dat", "notes.dat", "repairs.json"]
+
+fn has_saved_nothing() -> Bool {
+  usual_files.all(name => read_file_bytes("export/{name}") is none)
+    and repair_files.all(name => read_file_bytes("export/{name}") is none)
+}
+
+fn printed(exit_code: u8, lines: [Str]) -> CommandResult {
+  CommandResult { exit_code, stdout: lines.join("\n") + "\n" }
+}
+
+const zoe = concat([padded("Zoë Adams", 50), padded("Adams & Co", 50), "555-0101"])
+const zoes_note = "Prefers mornings, room 149."
+
+const cys_note = "Owes us for March, invoice 54. "
+  + "Promised to pay half by Friday and the rest with the next order. ".repeat(2)
+  + "Ask for the accounts office, and not for the warehouse, since they never pass a message on "
+  + "to anyone."
+
+// Cy's note went into a block that Bob still claims. Dee was deleted, and Eve's slot has no status.
+fn with_crossed_files(scene: fn()) {
+  dees_note = "Asked us not to call before week 45."
+  contacts = contacts_file([
+    slot_bytes('L', zoe, 0, zoes_note),
+    slot_bytes('L', "Bob Reyes", 1, "Wants a quote for 40 drills."),
+    slot_bytes('D', "Dee Okafor", 2, dees_note),
+    slot_bytes('L', "Cy Tanaka", 1, cys_note),
+    slot_bytes(0, "Eve Lind", 99, ""),
+    slot_bytes('L', "Flo Marsh", 99, ""),
+  ])
+
+  notes = notes_file(2, [
+    block_bytes(99, zoes_note),
+    block_bytes(5, cys_note[..122]),
+    block_bytes(99, dees_note),
+    block_bytes(99, "Met at the trade fair."),
+    block_bytes(99, cys_note[244..]),
+    block_bytes(4, cys_note[122..244]),
+  ])
+
+  with_files(contacts, notes, scene)
+}
+
+const crossed_summary = """
+  Contacts:  4 exported, 1 deleted, 1 unreadable
+  Notes:     2 match the old reader's, 2 withheld
+  Blocks:    3 used, 1 free, 1 orphaned, 1 disputed
+  Free list: leads to a block that doesn't exist
+  """
+
+test "a repair adds a sound pair, and a list of what to follow up" with scenarios {
+  wiped = concat([padded("", 199), "D"])
+  contacts = contacts_file([
+    slot_bytes('L', zoe, 0, zoes_note),
+    slot_bytes('L', "Bob Reyes", 1, notice),
+    wiped,
+    slot_bytes('L', "Cy Tanaka", 2, notice),
+    wiped,
+    slot_bytes('L', "Flo Marsh", no_block, ""),
+  ])
+
+  rows = [
+    `{"slot":1,"name":"Bob Reyes","action":"removed","restorable":false,"blocks":[1]}`,
+    `{"slot":3,"name":"Cy Tanaka","action":"removed","restorable":true,"blocks":[1,5,4]}`,
+    `{"slot":4,"name":null,"action":"cleared","restorable":false,"blocks":[]}`,
+  ]
+
+  with_crossed_files(() => {
+    expect run_command(repair_command) == printed(1, [
+      crossed_summary,
+      "Repair:    2 kept, 0 restored, 2 removed (1 restorable), 1 cleared",
+    ])
+
+    expect read_file("export/repairs.json") == "[\n{rows.join(",\n")}\n]\n"
+    expect read_file_bytes("export/contacts.dat") == contacts
+    expect read_file_bytes("export/notes.dat")
+      == notes_file(no_block, [last(zoes_note), last(notice), last(notice)])
+
+    expect run_command("export/contacts.dat export/notes.dat --out again") == printed(0, [
+      "Contacts:  4 exported, 2 deleted, 0 unreadable",
+      "Notes:     4 match the old reader's, 0 withheld",
+      "Blocks:    3 used, 0 free, 0 orphaned, 0 disputed",
+      "Free list: ends properly",
+    ])
+  })
+}
+
+test "the usual files are the same with a repair as without" with scenarios {
+  with_crossed_files(() => {
+    expect run_command("contacts notes --out plain") == printed(1, [crossed_summary])
+    expect run_command(repair_command).exit_code == 1
+    for name in usual_files {
+      expect read_file("export/{name}") == read_file("plain/{name}")
+    }
+
+    for name in repair_files { expect read_file_bytes("plain/{name}") is none }
+  })
+}
+
+test "sound files leave nothing to follow up" with scenarios {
+  with_sound_files(() => {
+    result = run_command(repair_command)
+    expect result.exit_code == 0
+    expect result.stdout.ends_with("1 kept, 0 restored, 0 removed (0 restorable), 0 cleared\n")
+    expect read_file("export/repairs.json") == "[]\n"
+  })
+}
+
+test "nothing is saved if the old reader finds another note in the repaired pair" with scenarios {
+  OldReader.read.answer_next([])  // for the given files, which have no undamaged note
+  OldReader.read.answer_next([
+    OldEntry { name: "Ann", company: "", phone: "", email: "", note: "a" },
+  ])
+  with_files(contacts_file([live(0, "a")]), notes_file(0, [last("a")]), () => {
+    problem = "the old reader reads slot 0 differently in the repaired files"
+    expect run_command(repair_command)
+      == CommandResult { exit_code: 3, stderr: "contact-notes: nothing was exported: {problem}\n" }
+
+    expect has_saved_nothing()
+  })
+}
+
+test "nothing is saved if the old reader finds a deleted contact in the repaired pair"
+    with scenarios {
+  OldReader.live_slots.answer_next([0, 1])
+  with_sound_files(() => {
+    expect run_command(repair_command).exit_code == 3
+    expect has_saved_nothing()
+  })
+}
+
+test "whatever fails, a repair's six files are all there or all absent" with scenarios {
+  with_crossed_files(() => check_all_or_nothing(repair_command))
 }

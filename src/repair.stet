@@ -11,6 +11,15 @@ pub type Action =
   | wiped    // the slot was deleted
   | cleared  // the slot was unreadable
 
+pub fn Action.name(self) -> Str {
+  match self {
+    :kept(_) => "kept"
+    :removed(_) => "removed"
+    :wiped => "wiped"
+    :cleared => "cleared"
+  }
+}
+
 // Returns the slot's note in the repaired pair, or none if it's a deleted slot there.
 pub fn Action.note(self) -> Text? {
   match self {

@@ -4,6 +4,7 @@ import json { Json }
 import ./audit { Audit, Class }
 import ./blocks
 import ./entries { Entry }
+import ./repair { Action, Repair }
 import ./set_aside { Piece }
 
 data ContactRow {
@@ -42,18 +43,30 @@ data AuditRow {
 
 AuditRow is Json
 
-// Each file is a name and its contents.
-pub fn files(audit: Audit, all_entries: [Entry]) -> List<(Text, Text)> {
+data RepairRow {
+  slot: Size,
+  name: Text?,
+  action: Text,
+  restorable: Bool,
+  blocks: List<Size>,  // its chain in the given files
+}
+
+RepairRow is Json { writes_null = true }
+
+// A name and its contents.
+pub type File = (Text, List<u8>)
+
+pub fn files(audit: Audit, all_entries: [Entry]) -> List<File> {
   claim are_files_of(audit, all_entries, result)
 
   [
-    ("contacts.json", contacts_json(all_entries)),
-    ("set-aside.json", set_aside_json(audit, all_entries)),
-    ("audit.json", audit_json(audit)),
+    ("contacts.json", contacts_json(all_entries).into_bytes()),
+    ("set-aside.json", set_aside_json(audit, all_entries).into_bytes()),
+    ("audit.json", audit_json(audit).into_bytes()),
   ]
 }
 
-pub spec fn are_files_of(audit: Audit, all_entries: [Entry], export: [(Text, Text)]) -> Bool {
+pub spec fn are_files_of(audit: Audit, all_entries: [Entry], export: [File]) -> Bool {
   export.size == 3
     and export[0].0 == "contacts.json"
     and lists_contacts(export[0].1, all_entries)
@@ -70,7 +83,7 @@ fn contacts_json(all_entries: [Entry]) -> Text {
 }
 
 // The file has a line for each entry, and nothing else.
-spec fn lists_contacts(file: Str, all_entries: [Entry]) -> Bool {
+spec fn lists_contacts(file: [u8], all_entries: [Entry]) -> Bool {
   any lines: List<Text> {
     is_array_of(file, lines)
       and lines.size == all_entries.size
@@ -121,7 +134,7 @@ fn set_aside_json(audit: Audit, all_entries: [Entry]) -> Text {
 }
 
 // The file has a line for each piece, and nothing else.
-spec fn lists_pieces(file: Str, audit: Audit, all_entries: [Entry]) -> Bool {
+spec fn lists_pieces(file: [u8], audit: Audit, all_entries: [Entry]) -> Bool {
   any pieces: List<Piece> {
     set_aside.are_pieces_of(audit, all_entries, pieces) and any lines: List<Text> {
       is_array_of(file, lines)
@@ -236,6 +249,29 @@ fn positions_of<T: Equal>(items: [T], wanted: T) -> List<Size> {
   positions
 }
 
+pub fn repair_files(audit: Audit, repaired: Repair) -> List<File> {
+  [
+    ("contacts.dat", repaired.pair.contacts_file),
+    ("notes.dat", repaired.pair.notes_file),
+    ("repairs.json", repairs_json(audit, repaired.actions).into_bytes()),
+  ]
+}
+
+fn repairs_json(audit: Audit, actions: [Action]) -> Text {
+  slots = positions_of(actions.map(action => action is :removed(_) | :cleared), true)
+  one_per_line(slots.map(slot => repair_line(audit, slot, actions[slot])))
+}
+
+fn repair_line(audit: Audit, slot: Size, action: Action) -> Text {
+  json.encode(RepairRow {
+    slot,
+    name: if audit.slots[slot] is :live(contact) { contact.details.name } else { none },
+    action: action.name(),
+    restorable: action is :removed(true),
+    blocks: audit.chains[slot].blocks,
+  })
+}
+
 spec fn is_array_of(file: [u8], lines: [Text]) -> Bool {
   if lines.is_empty() { file == "[]\n" } else { file == "[\n" + lines.join(",\n") + "\n]\n" }
 }
@@ -288,4 +324,13 @@ pub fn summary(audit: Audit, all_entries: [Entry]) -> Text {
     Blocks:    {classes.join(", ")}
     Free list: {free_list}
     """
+}
+
+pub fn repair_summary(actions: [Action]) -> Text {
+  kept = actions.count(action => action is :kept(_))
+  removed = actions.count(action => action is :removed(_))
+  restorable = actions.count(action => action is :removed(true))
+  cleared = actions.count(action => action is :cleared)
+  notes = "{kept} kept, 0 restored, {removed} removed ({restorable} restorable)"
+  "Repair:    {notes}, {cleared} cleared"
 }
