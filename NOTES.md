@@ -42,5 +42,6 @@ None.
 - A repair judges each note by the given files alone, so restoring one note never frees another.
 - A number in `--restore` may have leading zeros, which a message leaves out. However large it is,
   it's a slot that's beyond the file, and not a malformed list. An empty list is malformed.
+- If `--restore` is given more than once, its lists are joined.
 - `--restore` is checked before the old reader is asked, so exit code 2 comes before 3.
 - A note that an earlier repair removed is an ordinary note in that pair, and counts as kept.

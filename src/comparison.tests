@@ -71,7 +71,7 @@ fn check_files(contacts: [u8], notes: [u8]) -> List<Entry> {
   all_entries = entries.list(given)
   check(contacts, notes, all_entries)
 
-  repaired = repair.make(contacts, given)
+  repaired = repair.make(contacts, given, Set())
   intended = repair.intended_entries(given, repaired.actions)
   check_exactly(repaired.pair.contacts_file, repaired.pair.notes_file, intended)
   all_entries

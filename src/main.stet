@@ -1,4 +1,4 @@
-// contact-notes CONTACTS NOTES --out FOLDER [--repair]
+// contact-notes CONTACTS NOTES --out FOLDER [--repair [--restore SLOTS]]
 //
 // Audits the old contact manager's two files, and exports what can be trusted to a new folder.
 // A repair adds a sound pair of files to that folder.
@@ -15,6 +15,7 @@ import ./entries { Entry }
 import ./old_reader { OldReader }
 import ./repair { Repair }
 import ./report { File }
+import ./restore { is_slot_list }
 import ./slots
 
 // **What's saved is what the old reader confirmed,** in the two files that the command line names.
@@ -65,12 +66,16 @@ claim never uses files except [
 data Options {
   contacts: cli.File,
   notes: cli.File,
-  out: cli.File,  // the folder to create for the export
-  repair: Bool,   // add a sound pair of files, and a list of what to follow up
+  out: cli.File,        // the folder to create for the export
+  repair: Bool,         // add a sound pair of files, and a list of what to follow up
+  restore: List<Text>,  // with --repair, give these slots their disputed notes, as in 3,17
 }
+  where repair or restore.is_empty(), "--restore needs --repair",
+    restore.all(list => is_slot_list(list)),
+    "--restore takes decimal numbers with single commas between them"
 
 Options is cli.Cli {
-  contacts as "CONTACTS", notes as "NOTES", out as "--out FOLDER"
+  contacts as "CONTACTS", notes as "NOTES", out as "--out FOLDER", restore as "--restore SLOTS"
 }
 
 table Outcome   | exit_code: u8 {
@@ -85,6 +90,13 @@ type Failure { outcome: Outcome, message: Text }
 
 fn read(file: cli.File) -> List<u8> {
   io.read(file.path()) catch e { fail Failure { outcome: :bad_input, message: "{e}" } }
+}
+
+fn slots_to_restore(audit: Audit, lists: [Text]) -> Set<Size> {
+  if lists.is_empty() { return Set() }
+  restore.named_slots(audit, lists.join(",")) catch e {
+    fail Failure { outcome: :bad_input, message: "slot {e.slot} can't be restored" }
+  }
 }
 
 // `place` ends the message, to say which files the old reader was given.
@@ -146,10 +158,11 @@ fn run(options: Options) -> Outcome {
 
   audit = Audit(all_slots, notes)
   all_entries = entries.list(audit)
+  named = slots_to_restore(audit, options.restore)
   confirm("", () => comparison.check(contacts_file, notes_file, all_entries))
   var files = report.files(audit, all_entries), summary = report.summary(audit, all_entries)
   if options.repair {
-    repaired = repair.make(contacts_file, audit)
+    repaired = repair.make(contacts_file, audit, named)
     confirm_repair(audit, repaired)
     files.append(report.repair_files(audit, repaired))
     summary.add("\n" + report.repair_summary(repaired.actions))

@@ -357,3 +357,89 @@ test "nothing is saved if the old reader finds a deleted contact in the repaired
 test "whatever fails, a repair's six files are all there or all absent" with scenarios {
   with_crossed_files(() => check_all_or_nothing(repair_command))
 }
+
+test "a restored note is still withheld, until the repaired pair is exported" with scenarios {
+  with_crossed_files(() => {
+    expect run_command("{repair_command} --restore 3") == printed(1, [
+      crossed_summary,
+      "Repair:    2 kept, 1 restored, 1 removed (0 restorable), 1 cleared",
+    ])
+
+    cy = `{"slot":3,"name":"Cy Tanaka","action":"restored","restorable":true,"blocks":[1,5,4]}`
+    expect read_file("export/repairs.json") is some(rows) and rows.contains(cy)
+    expect read_file("export/contacts.json") is some(before) and not before.contains("Owes us")
+
+    expect run_command("export/contacts.dat export/notes.dat --out again --repair") == printed(0, [
+      "Contacts:  4 exported, 2 deleted, 0 unreadable",
+      "Notes:     4 match the old reader's, 0 withheld",
+      "Blocks:    5 used, 0 free, 0 orphaned, 0 disputed",
+      "Free list: ends properly",
+      "Repair:    4 kept, 0 restored, 0 removed (0 restorable), 0 cleared",
+    ])
+
+    expect read_file("again/contacts.json") is some(after) and after.contains(`"` + cys_note + `"`)
+    for name in ["contacts.dat", "notes.dat"] {
+      expect read_file_bytes("again/{name}") == read_file_bytes("export/{name}")
+    }
+  })
+}
+
+test "slots that share a block, or are on the free list, can all be restored" with scenarios {
+  order = "Order 86: " + "forty boxes, ".repeat(20)
+  contacts = contacts_file([
+    slot_bytes('L', "Gil Novak", 0, "Call back in week 146."),
+    slot_bytes('L', "Hal Ortiz", 0, "Call back in week 146."),
+    slot_bytes('L', "Ivy Park", 1, "Sent price list 28."),
+    slot_bytes('L', "Jo Lee\0\0-Whitfield", 2, order),
+    padded("Kit Moss", 60),
+  ])
+
+  notes = notes_file(1, [
+    block_bytes(99, "Call back in week 146."),
+    block_bytes(99, "Sent price list 28."),
+    block_bytes(99, order[..122]),
+  ])
+
+  with_files(contacts, notes, () => {
+    restore = each("--restore 1,0,2,1", "--restore 2 --restore 0,1")
+    expect run_command("{repair_command} {restore}") == printed(1, [
+      "Contacts:  4 exported (1 garbled), 0 deleted, 1 unreadable",
+      "Notes:     0 match the old reader's, 4 withheld",
+      "Blocks:    1 used, 0 free, 0 orphaned, 2 disputed",
+      "Free list: leads to a block that doesn't exist",
+      "Repair:    0 kept, 3 restored, 1 removed (0 restorable), 1 cleared",
+    ])
+
+    expect run_command("export/contacts.dat export/notes.dat --out again") == printed(1, [
+      "Contacts:  4 exported (1 garbled), 1 deleted, 0 unreadable",
+      "Notes:     4 match the old reader's, 0 withheld",
+      "Blocks:    4 used, 0 free, 0 orphaned, 0 disputed",
+      "Free list: ends properly",
+    ])
+  })
+}
+
+test "a slot that can't be restored stops everything" with scenarios {
+  with_crossed_files(() => {
+    expect run_command("{repair_command} --restore 3,2,1")
+      == CommandResult { exit_code: 2, stderr: "contact-notes: slot 2 can't be restored\n" }
+
+    expect has_saved_nothing()
+  })
+}
+
+test "--restore needs --repair, and a list" with scenarios {
+  (options, message) = each(
+    ("--restore 3", "--restore needs --repair"),
+    ("--restore x", "--restore needs --repair"),
+    ("--repair --restore 3,", "single commas"),
+    ("--repair --restore=", "single commas"),
+    ("--repair --restore 9,x", "single commas"),
+  )
+
+  with_crossed_files(() => {
+    result = run_command("{command} {options}")
+    expect result.exit_code == 2 and result.stdout == "" and result.stderr.contains(message)
+    expect has_saved_nothing()
+  })
+}

@@ -7,6 +7,7 @@ const removal_notice = "[Note removed by repair]"
 
 pub type Action =
   | kept(Text)
+  | restored(Text)
   | removed(is_restorable: Bool)
   | wiped    // the slot was deleted
   | cleared  // the slot was unreadable
@@ -14,6 +15,7 @@ pub type Action =
 pub fn Action.name(self) -> Str {
   match self {
     :kept(_) => "kept"
+    :restored(_) => "restored"
     :removed(_) => "removed"
     :wiped => "wiped"
     :cleared => "cleared"
@@ -23,7 +25,7 @@ pub fn Action.name(self) -> Str {
 // Returns the slot's note in the repaired pair, or none if it's a deleted slot there.
 pub fn Action.note(self) -> Text? {
   match self {
-    :kept(text) => text
+    :kept(text) | :restored(text) => text
     :removed(_) => removal_notice
     :wiped | :cleared => none
   }
@@ -34,19 +36,22 @@ pub data Repair {
   pair: Pair,
 }
 
-// `audit` is that of `contacts_file` and its notes file.
-pub fn make(contacts_file: [u8], audit: Audit) -> Repair {
-  actions = List.filled_by(audit.slots.size, slot => action_for(audit, slot))
+// `audit` is that of `contacts_file` and its notes file. `named` has the slots to restore.
+pub fn make(contacts_file: [u8], audit: Audit, named: Set<Size>) -> Repair {
+  actions = List.filled_by(audit.slots.size, slot => action_for(audit, slot, named.has(slot)))
   Repair { pair: pair.write(contacts_file, actions.map(action => action.note())), actions }
 }
 
-fn action_for(audit: Audit, slot: Size) -> Action {
+fn action_for(audit: Audit, slot: Size, is_named: Bool) -> Action {
   match audit.slots[slot] {
     :deleted => :wiped
     :unreadable => :cleared
     :live(contact) => match entries.read_note(audit, slot, contact.note) {
       :undamaged(text) => :kept(text)
-      :withheld(_) => :removed(entries.restorable_text(audit, slot) is not none)
+      :withheld(_) => match entries.restorable_text(audit, slot) {
+        some(text) => if is_named { :restored(text) } else { :removed(true) }
+        none => :removed(false)
+      }
     }
   }
 }

@@ -2,8 +2,13 @@ import ./samples {
   audit_of, block_bytes, contacts_file, full, last, live, no_block, notes_file, padded, slot_bytes,
 }
 
-fn repair_of(slot_list: [List<u8>], first_free: u32, block_list: [List<u8>]) -> Repair {
-  make(contacts_file(slot_list), audit_of(slot_list, first_free, block_list))
+fn repair_of(
+  slot_list: [List<u8>],
+  first_free: u32,
+  block_list: [List<u8>],
+  named: [Size] = [],
+) -> Repair {
+  make(contacts_file(slot_list), audit_of(slot_list, first_free, block_list), Set.of(named))
 }
 
 test "each kind of slot has its action" {
@@ -35,4 +40,11 @@ test "a note is restorable if only its last block is on the free list" {
 
 test "disputed bytes that aren't text aren't restorable, even if the checksum fits" {
   expect repair_of([live(0, [0xff])], 0, [last([0xff])]).actions == [:removed(false)]
+}
+
+test "only the named slots are restored, each in blocks of its own" {
+  repair = repair_of(List.filled(3, live(0, "a")), no_block, [last("a")], named: [2, 0])
+  expect repair.actions == [:restored("a"), :removed(true), :restored("a")]
+  expect repair.pair.notes_file
+    == notes_file(no_block, [last("a"), last("[Note removed by repair]"), last("a")])
 }

@@ -258,7 +258,7 @@ pub fn repair_files(audit: Audit, repaired: Repair) -> List<File> {
 }
 
 fn repairs_json(audit: Audit, actions: [Action]) -> Text {
-  slots = positions_of(actions.map(action => action is :removed(_) | :cleared), true)
+  slots = positions_of(actions.map(action => action is :restored(_) | :removed(_) | :cleared), true)
   one_per_line(slots.map(slot => repair_line(audit, slot, actions[slot])))
 }
 
@@ -267,7 +267,7 @@ fn repair_line(audit: Audit, slot: Size, action: Action) -> Text {
     slot,
     name: if audit.slots[slot] is :live(contact) { contact.details.name } else { none },
     action: action.name(),
-    restorable: action is :removed(true),
+    restorable: action is :restored(_) | :removed(true),
     blocks: audit.chains[slot].blocks,
   })
 }
@@ -328,9 +328,10 @@ pub fn summary(audit: Audit, all_entries: [Entry]) -> Text {
 
 pub fn repair_summary(actions: [Action]) -> Text {
   kept = actions.count(action => action is :kept(_))
+  restored = actions.count(action => action is :restored(_))
   removed = actions.count(action => action is :removed(_))
   restorable = actions.count(action => action is :removed(true))
   cleared = actions.count(action => action is :cleared)
-  notes = "{kept} kept, 0 restored, {removed} removed ({restorable} restorable)"
+  notes = "{kept} kept, {restored} restored, {removed} removed ({restorable} restorable)"
   "Repair:    {notes}, {cleared} cleared"
 }
