@@ -24,11 +24,11 @@ work.mkdir()
 subprocess.run([sys.executable, "-B", LEGACY / "make_sample.py", "c", "n"], cwd=work, check=True)
 
 
-def run_with(addition):
+def run_with(addition, *options):
     """Adds code to the old module. Returns the exit code, the last error and the files left."""
     module.unlink()
     module.write_text(f"{source}\nimport os\n{addition}\n")
-    command = [program, "c", "n", "--out", "export"]
+    command = [program, "c", "n", "--out", "export", *options]
     result = subprocess.run(command, cwd=work, capture_output=True, text=True, timeout=60)
     return result.returncode, result.stderr.splitlines()[-1:], sorted(os.listdir(work))
 
@@ -41,6 +41,15 @@ for body, problem in [
 ]:
     outcome = run_with(f"def read(self, slot): {body}\nContactStore.read = read")
     assert outcome == (3, [REFUSAL + problem], ["c", "n"]), (body, outcome)
+
+# Only a repair asks which slots are live, so these fail once the given files have been confirmed.
+for body, problem in [
+    ("raise ValueError('bad file')", 'failed with "ValueError: bad file"'),
+    ("os.abort()", "crashed"),
+    ("return [0, 1, 2, 3]", "reads slot 2 differently"),
+]:
+    outcome = run_with(f"def slots(self): {body}\nContactStore.live_slots = slots", "--repair")
+    assert outcome == (3, [f"{REFUSAL}{problem} in the repaired files"], ["c", "n"]), (body, outcome)
 
 # The reader starts before main does, so it's the runtime that reports this, with its own code.
 exit_code, [error], files = run_with("raise ImportError")

@@ -22,13 +22,13 @@ def note_for(slot):
     return LONGEST_NOTE if slot % 1000 == 0 else f"Call {slot} café\r\n" * (slot % 50)
 
 
-def export(name, contacts, notes, exit_code):
+def export(name, contacts, notes, exit_code, options=()):
     pathlib.Path("contacts").write_bytes(contacts)
     pathlib.Path("notes").write_bytes(notes)
-    command = [os.environ["PROGRAM"], "contacts", "notes", "--out", name]
+    command = [os.environ["PROGRAM"], "contacts", "notes", "--out", name, *options]
     result = subprocess.run(command, capture_output=True, timeout=120)
     assert result.returncode == exit_code, result
-    return {file.stem: json.loads(file.read_bytes()) for file in pathlib.Path(name).iterdir()}
+    return {file.stem: json.loads(file.read_bytes()) for file in pathlib.Path(name).glob("*.json")}
 
 
 desk = Desk()
@@ -43,6 +43,11 @@ sound = export("sound", contacts, notes, exit_code=0)
 assert [row["note"] for row in sound["contacts"]] == all_notes
 assert sound["audit"]["used"] == all_blocks
 
+# These notes are already in slot order, so a repair changes nothing.
+assert export("repaired", contacts, notes, exit_code=0, options=["--repair"])["repairs"] == []
+assert pathlib.Path("repaired/contacts.dat").read_bytes() == contacts
+assert pathlib.Path("repaired/notes.dat").read_bytes() == notes
+
 # With every slot lost, each note is set aside whole.
 orphaned = export("orphaned", header, notes, exit_code=1)
 assert [piece["text"] for piece in orphaned["set-aside"]] == [note for note in all_notes if note]
@@ -52,6 +57,13 @@ crossed = export("crossed", header + first_slot * CONTACT_COUNT, notes, exit_cod
 assert all(row["note_damage"] == "disputed" for row in crossed["contacts"])
 assert crossed["set-aside"][0]["claimed_by"] == list(range(CONTACT_COUNT))
 assert crossed["audit"]["disputed"] == list(range(538))
+
+# Each that's named gets a copy of it.
+options = ["--repair", "--restore", ",".join(map(str, range(500)))]
+rows = export("restored", header + first_slot * 5000, notes, exit_code=1, options=options)["repairs"]
+assert [row["action"] for row in rows] == ["restored"] * 500 + ["removed"] * 4500
+assert all(row["restorable"] and row["blocks"] == list(range(538)) for row in rows)
+assert pathlib.Path("restored/notes.dat").stat().st_size == 12 + 128 * (500 * 538 + 4500)
 
 # The free list is one loop through every block.
 ring = b"".join(struct.pack("<IH122x", (block + 1) % len(all_blocks), 0) for block in all_blocks)

@@ -24,4 +24,14 @@ END
 
 grep -qF '"note":"Prefers mornings."' export/contacts.json
 test "$(ls -l export | grep -c '^-rw-------')" = 3
+
+code=0
+"$PROGRAM" --repair --restore 3 contacts notes --out mended > repair-summary || code=$?
+test "$code" = 1
+echo 'Repair:    1 kept, 1 restored, 1 removed (0 restorable), 0 cleared' >> summary
+diff summary repair-summary
+test "$(ls -l mended | grep -c '^-rw-------')" = 6
+"$PROGRAM" mended/contacts.dat mended/notes.dat --out mended-export > /dev/null
+grep -qF '"note":"Owes us for March."' mended-export/contacts.json
+
 "$PROGRAM" --help | grep -q usage
