@@ -45,3 +45,5 @@ None.
 - If `--restore` is given more than once, its lists are joined.
 - `--restore` is checked before the old reader is asked, so exit code 2 comes before 3.
 - A note that an earlier repair removed is an ordinary note in that pair, and counts as kept.
+- A given file that's inside `--out`'s partial folder is refused with exit code 2, since the run would
+  remove it. A killed repair can leave a pair there.

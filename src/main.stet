@@ -99,6 +99,21 @@ fn slots_to_restore(audit: Audit, lists: [Text]) -> Set<Size> {
   }
 }
 
+// A killed repair leaves a pair of files in its partial folder, which the next save to the same
+// place removes. That mustn't take a given file with it.
+fn refuse_if_in_partial_copy(file: cli.File, out: cli.File) {
+  name = out.path().name() else return
+
+  // Some files that can be read, such as pipes, have no real path.
+  path = io.real_path(file.path()) catch _ { "/{file}" }
+  if path.contains("/.partial-tree-of-{name}/") {
+    fail Failure {
+      outcome: :bad_input,
+      message: "{file} is in an unfinished export to {out}, which this run would remove",
+    }
+  }
+}
+
 // `place` ends the message, to say which files the old reader was given.
 fn confirm(place: Str, compare: fn() fails comparison.Mismatch | glue.LibraryError) {
   // If the old reader's process dies, the call to it panics.
@@ -148,6 +163,8 @@ fn run(options: Options) -> Outcome {
 
   contacts_file = read(options.contacts)
   notes_file = read(options.notes)
+  refuse_if_in_partial_copy(options.contacts, options.out)
+  refuse_if_in_partial_copy(options.notes, options.out)
   all_slots = slots.parse(contacts_file) catch _ {
     fail Failure { outcome: :bad_input, message: "{options.contacts} isn't a contacts file" }
   }

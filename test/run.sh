@@ -34,4 +34,20 @@ test "$(ls -l mended | grep -c '^-rw-------')" = 6
 "$PROGRAM" mended/contacts.dat mended/notes.dat --out mended-export > /dev/null
 grep -qF '"note":"Owes us for March."' mended-export/contacts.json
 
+# A run removes what a killed one left beside its --out, so it refuses to be given a file there.
+left=.partial-tree-of-retry/.partial-tree-1234567
+(umask 077; mkdir -p $left; touch .partial-tree-of-retry/.partial-tree-lock)
+cp mended/contacts.dat mended/notes.dat $left
+ln -s $left/notes.dat link
+for files in "$left/contacts.dat notes" "contacts link"; do
+  code=0
+  "$PROGRAM" $files --out ./retry/ --repair 2> error || code=$?
+  test "$code" = 2
+  grep -q 'is in an unfinished export' error
+  cmp mended/contacts.dat $left/contacts.dat
+  cmp mended/notes.dat $left/notes.dat
+done
+"$PROGRAM" $left/contacts.dat link --out elsewhere > /dev/null
+cat mended/notes.dat | "$PROGRAM" mended/contacts.dat /dev/stdin --out piped > /dev/null
+
 "$PROGRAM" --help | grep -q usage
