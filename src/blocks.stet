@@ -137,9 +137,19 @@ pub spec fn text_of(blocks: [Block], numbers: [Size]) -> [u8] {
 
 // Puts a note in new blocks, as the old module does when none is free. Returns the link to them.
 pub fn add_note(edit blocks: List<Block>, note: [u8]) -> u32 {
+  require blocks.size + note.size.ceil_div(capacity) < no_block  // Links have 32 bits.
+  claim blocks.size == old blocks.size + needed_for(note.size)
+  claim blocks[..old blocks.size] == old blocks
+  claim note.is_empty() or result == old blocks.size
+  claim holds_note(blocks, result, note)
+  claim every block in blocks[old blocks.size..] { block.leftover.is_empty() }
+
   first = blocks.size
   count = note.size.ceil_div(capacity)
   for step in 0..count {
+    invariant blocks.size == first + step and blocks[..first] == old blocks
+    invariant every done in 0..step { holds_part(blocks[first + done], first, note, done) }
+
     next = if step + 1 < count { u32(first + step + 1) } else { no_block }
     blocks.push(Block { next, text: copy note[step * capacity..].first_items(capacity) })
   }
@@ -147,21 +157,100 @@ pub fn add_note(edit blocks: List<Block>, note: [u8]) -> u32 {
   if count > 0 { u32(first) } else { no_block }
 }
 
+pub spec fn needed_for(note_size: Int) -> Int { (note_size + 121) / 122 }
+
+// The note is in consecutive blocks from `first`, and fills all but the last.
+pub spec fn holds_note(blocks: [Block], first: u32, note: [u8]) -> Bool {
+  if note.is_empty() { return first == 0xffff_ffff }
+
+  count = needed_for(note.size)
+  first + count <= min(blocks.size, 0xffff_ffff)
+    and every step in 0..count { holds_part(blocks[first + step], first, note, step) }
+}
+
+spec fn holds_part(block: Block, first: Int, note: [u8], step: Int) -> Bool {
+  start = step * 122
+  0 <= start < note.size
+    and block.text == note[start..min(start + 122, note.size)]
+    and block.next == if start + 122 < note.size { first + step + 1 } else { 0xffff_ffff }
+}
+
+// Following a stored note's links gives just its blocks, and they give the note.
+pub proof fn note_reads_back(blocks: [Block], first: u32, note: [u8], chain: Chain) {
+  require holds_note(blocks, first, note)
+  require is_chain(blocks, first, needed_for(note.size), chain)
+  claim every block: Size {
+    chain.blocks.has(block) == (first <= block < first + needed_for(note.size))
+  }
+
+  claim text_of(blocks, chain.blocks) == note
+
+  path_is_consecutive(blocks, first, note, chain.blocks, chain.blocks.size)
+  prove chain.blocks.size == needed_for(note.size)
+  prove chain.blocks[..chain.blocks.size] == chain.blocks
+  prove every block in Int(first)..first + chain.blocks.size {
+    chain.blocks[block - first] == block
+  }
+}
+
+proof fn path_is_consecutive(blocks: [Block], first: u32, note: [u8], path: [Size], steps: Int) {
+  require holds_note(blocks, first, note), is_path(blocks, first, path)
+  require 0 <= steps <= path.size <= needed_for(note.size)
+  claim every step in 0..steps { path[step] == first + step }
+  claim text_of(blocks, path[..steps]) == note[..min(steps * 122, note.size)]
+  decreases steps
+
+  if steps > 0 {
+    path_is_consecutive(blocks, first, note, path, steps - 1)
+    prove path[steps - 1] == first + steps - 1
+    prove holds_part(blocks[first + (steps - 1)], first, note, steps - 1)
+    prove path[..steps] == path[..steps - 1] + [path[steps - 1]]
+  }
+}
+
 // Returns a file with these blocks and an empty free list.
 pub fn encode(blocks: [Block]) -> List<u8> {
+  proved require every block in blocks { block.leftover.is_empty() }
+  claim is_encoding_of(blocks, result)
+
   var file = copy magic.bytes
   file.put_le32(no_block)
-  for block in blocks { file.extend(encode_block(block)) }
+  for number, block in blocks {
+    invariant is_encoding_of(blocks[..number], file)
+
+    file.extend(encode_block(block))
+  }
+
   file
+}
+
+pub spec fn is_encoding_of(blocks: [Block], file: [u8]) -> Bool {
+  file.size == 12 + blocks.size * 128
+    and file.starts_with("NOTEBLK1")
+    and little_endian(file[8..12]) == 0xffff_ffff
+    and every number, block in blocks {
+      is_block_in(file[12 + number * 128..12 + number * 128 + 128], block)
+    }
+}
+
+pub proof fn file_reads_back(blocks: [Block], file: [u8], notes: NotesFile) {
+  require is_encoding_of(blocks, file), are_notes_in(file, notes)
+  claim notes.first_free == 0xffff_ffff and notes.blocks == blocks
+
+  prove notes.blocks.size == blocks.size
+  prove every number, block in blocks { notes.blocks[number] == block }
 }
 
 fn encode_block(block: Block) -> List<u8> {
   require block.text.size <= capacity
+  proved require block.leftover.is_empty()
+  claim result.size == 128 and is_block_in(result, block)
 
   var bytes = List<u8>()
   bytes.put_le32(block.next)
   bytes.put_le16(u16(block.text.size))
   bytes.extend(block.text)
   bytes.grow_to(block_size, 0)
+  proof padding.zeros_are_padding(bytes[text_offset + block.text.size..])
   bytes
 }

@@ -44,7 +44,7 @@ spec fn is_right(audit: Audit, entry: Entry) -> Bool {
 }
 
 // **Disputed text is never exported as someone's note.** Nor is a sound note ever withheld.
-spec fn is_right_note(audit: Audit, slot: Size, link: NoteLink, note: Note) -> Bool {
+pub spec fn is_right_note(audit: Audit, slot: Size, link: NoteLink, note: Note) -> Bool {
   chain = audit.chains.get(slot) else return false
   bytes = blocks.text_of(audit.notes.blocks, chain.blocks)
   is_unshared = every block in chain.blocks { is_only_in(audit, slot, block) }

@@ -143,8 +143,12 @@ fn parse_note_link(slot: [u8]) -> NoteLink {
 // Returns a file with a slot for each link. A live one gets its details from the same slot of
 // `given_file`, as bytes, since a garbled detail's text has lost some. One with no link is deleted.
 pub fn encode(given_file: [u8], links: [NoteLink?]) -> List<u8> {
+  claim is_encoding_of(given_file, links, result)
+
   var file = copy magic.bytes
   for number, link in links {
+    invariant is_encoding_of(given_file, links[..number], file)
+
     start = header_size + number * slot_size
     match link {
       some(note) => file.extend(live_slot(given_file[start..start + details_size], note))
@@ -155,7 +159,51 @@ pub fn encode(given_file: [u8], links: [NoteLink?]) -> List<u8> {
   file
 }
 
+pub spec fn is_encoding_of(given_file: [u8], links: [NoteLink?], file: [u8]) -> Bool {
+  file.size == 8 + links.size * 200
+    and file.starts_with("CONTACT1")
+    and every number, link in links {
+      start = 8 + number * 200
+      match link {
+        some(note) => start + 189 <= given_file.size
+          and is_live_slot(file[start..start + 200], given_file[start..start + 189], note)
+        none => is_wiped_slot(file[start..start + 200])
+      }
+    }
+}
+
+spec fn is_live_slot(bytes: [u8], details: [u8], note: NoteLink) -> Bool {
+  bytes.size == 200
+    and bytes[..189] == details
+    and little_endian(bytes[189..193]) == note.first_block
+    and little_endian(bytes[193..195]) == note.size
+    and little_endian(bytes[195..199]) == note.checksum
+    and bytes[199] == 'L'
+}
+
+spec fn is_wiped_slot(bytes: [u8]) -> Bool {
+  bytes.size == 200 and bytes[199] == 'D' and every byte in bytes[..199] { byte == 0 }
+}
+
+pub spec fn have_links(slots: [Slot], links: [NoteLink?]) -> Bool {
+  slots.size == links.size and every number, slot in slots {
+    match slot {
+      :live(contact) => links[number] == some(contact.note)
+      :deleted => links[number] is none
+      :unreadable => false
+    }
+  }
+}
+
+pub proof fn file_reads_back(given_file: [u8], links: [NoteLink?], file: [u8], slots: [Slot]) {
+  require is_encoding_of(given_file, links, file), are_slots_in(file, slots)
+  claim have_links(slots, links)
+}
+
 fn live_slot(details: [u8], note: NoteLink) -> List<u8> {
+  require details.size == details_size
+  claim is_live_slot(result, details, note)
+
   var bytes = copy details
   bytes.put_le32(note.first_block)
   bytes.put_le16(note.size)
@@ -165,6 +213,8 @@ fn live_slot(details: [u8], note: NoteLink) -> List<u8> {
 }
 
 fn deleted_slot() -> List<u8> {
+  claim is_wiped_slot(result)
+
   var bytes = List.filled(slot_size - 1, u8(0))
   bytes.push('D')
   bytes
