@@ -29,6 +29,20 @@ pub fn check(contacts_file: [u8], notes_file: [u8], all_entries: [Entry]) {
 
 // As `check`, and also fails unless the old reader lists just these entries' slots as live.
 pub fn check_exactly(contacts_file: [u8], notes_file: [u8], all_entries: [Entry]) {
+  claim if succeeds {
+    any check(contacts, notes, compared) returned _ {
+      contacts == contacts_file and notes == notes_file and compared == all_entries
+    }
+  }
+
+  claim if succeeds {
+    any OldReader.live_slots(contacts, notes) returned live {
+      contacts == contacts_file and notes == notes_file and every slot: Size {
+        live.has(slot) == all_entries.any(entry => entry.slot == slot)
+      }
+    }
+  }
+
   check(contacts_file, notes_file, all_entries)
 
   ours = Set.of(all_entries.map(entry => entry.slot))

@@ -78,9 +78,26 @@ pub fn read_note(audit: Audit, slot: Size, link: NoteLink) -> Note {
 
 // Returns a disputed note's text, if that's exactly what was saved. It's still withheld.
 pub fn restorable_text(audit: Audit, slot: Size) -> Text? {
+  claim (result is not none) == is_restorable(audit, slot)
+  claim if result is some(text) { text.bytes == chain_text(audit, slot) }
+
   some(:live(contact)) = audit.slots.get(slot) else return none
   if not is_disputed(audit, slot) { return none }
   if read_chain(audit, slot, contact.note) is :undamaged(text) { text } else { none }
+}
+
+pub spec fn is_restorable(audit: Audit, slot: Size) -> Bool {
+  some(:live(contact)) = audit.slots.get(slot) else return false
+  bytes = chain_text(audit, slot)
+  is_right_note(audit, slot, contact.note, :withheld(:disputed))
+    and bytes.size == contact.note.size
+    and crc.crc32(0, bytes) == contact.note.checksum
+    and bytes.utf8() is not none
+}
+
+pub spec fn chain_text(audit: Audit, slot: Size) -> [u8] {
+  chain = audit.chains.get(slot) else return []
+  blocks.text_of(audit.notes.blocks, chain.blocks)
 }
 
 fn is_disputed(audit: Audit, slot: Size) -> Bool {

@@ -11,6 +11,15 @@ pub fn is_slot_list(text: Str) -> Bool {
 
 // Returns the slots that the list names. Fails at the first that has no restorable note.
 pub fn named_slots(audit: Audit, list: Str) -> Set<Size> {
+  claim if succeeds {
+    every slot in result { names(list, slot) }
+  }
+
+  claim succeeds == list.parts(',').all(digits => is_restorable(audit, digits))
+  claim if succeeds {
+    every digits in list.parts(',') { digits.parse_digits(10) is some(slot) and result.has(slot) }
+  }
+
   var named = Set<Size>()
   for digits in list.split(',') {
     slot = restorable_slot(audit, digits) else fail NotRestorable { slot: shortest(digits) }
@@ -18,6 +27,16 @@ pub fn named_slots(audit: Audit, list: Str) -> Set<Size> {
   }
 
   named
+}
+
+pub spec fn names(list: [u8], slot: Int) -> Bool {
+  list.parts(',').any(digits => digits.parse_digits(10) == some(slot))
+}
+
+spec fn is_restorable(audit: Audit, digits: [u8]) -> Bool {
+  digits.parse_digits(10) is some(slot)
+    and 0 <= slot < audit.slots.size
+    and entries.is_restorable(audit, slot)
 }
 
 fn restorable_slot(audit: Audit, digits: Str) -> Size? {
