@@ -25,7 +25,7 @@ claim before save(folder, export) {
       was_read(options.contacts, contacts_file)
         and was_read(options.notes, notes_file)
         and OldReader.read(contacts_file, notes_file, _) returned _
-        and is_export_of(contacts_file, notes_file, compared, export)
+        and is_export_of(options, contacts_file, notes_file, compared, export)
     }
   }
 }
@@ -43,6 +43,7 @@ spec fn was_read(file: cli.File, contents: [u8]) -> Bool {
 }
 
 spec fn is_export_of(
+  options: Options,
   contacts_file: [u8],
   notes_file: [u8],
   all_entries: [Entry],
@@ -52,7 +53,40 @@ spec fn is_export_of(
     slots.are_slots_in(contacts_file, audit.slots)
       and blocks.are_notes_in(notes_file, audit.notes)
       and entries.are_entries_of(audit, all_entries)
-      and report.are_files_of(audit, all_entries, export)
+      and starts_with_files_of(audit, all_entries, export)
+      and if options.repair {
+        adds_repair(options.restore, contacts_file, audit, export[3..])
+      } else {
+        export.size == 3
+      }
+  }
+}
+
+spec fn starts_with_files_of(audit: Audit, all_entries: [Entry], export: [File]) -> Bool {
+  export.size >= 3 and report.are_files_of(audit, all_entries, export[..3])
+}
+
+// **A repair restores only what the command line names,** and the old reader confirmed its pair.
+spec fn adds_repair(lists: [Text], contacts_file: [u8], audit: Audit, files: [File]) -> Bool {
+  any repair.make(_, _, named) returned repaired {
+    are_named_in(lists, named)
+      and repair.is_repair_of(contacts_file, audit, named, repaired)
+      and report.are_repair_files_of(audit, repaired, files)
+      and was_confirmed(audit, repaired)
+  }
+}
+
+spec fn are_named_in(lists: [Text], named: Set<Size>) -> Bool {
+  every slot: Size {
+    named.has(slot) == (not lists.is_empty() and restore.names(lists.join(","), slot))
+  }
+}
+
+spec fn was_confirmed(audit: Audit, repaired: Repair) -> Bool {
+  any comparison.check_exactly(contacts_file, notes_file, intended) returned _ {
+    contacts_file == repaired.pair.contacts_file
+      and notes_file == repaired.pair.notes_file
+      and repair.are_intended(audit, repaired.actions, intended)
   }
 }
 
@@ -93,6 +127,8 @@ fn read(file: cli.File) -> List<u8> {
 }
 
 fn slots_to_restore(audit: Audit, lists: [Text]) -> Set<Size> {
+  claim if succeeds { are_named_in(lists, result) }
+
   if lists.is_empty() { return Set() }
   restore.named_slots(audit, lists.join(",")) catch e {
     fail Failure { outcome: :bad_input, message: "slot {e.slot} can't be restored" }
@@ -158,7 +194,7 @@ fn run(options: Options) -> Outcome {
 
   claim before report.has_damage(audit, all_entries) {
     entries.are_entries_of(audit, all_entries)
-      and any save(_, export) returned _ { report.are_files_of(audit, all_entries, export) }
+      and any save(_, export) returned _ { starts_with_files_of(audit, all_entries, export) }
   }
 
   contacts_file = read(options.contacts)
