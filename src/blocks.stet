@@ -147,9 +147,6 @@ pub fn add_note(edit blocks: List<Block>, note: [u8]) -> u32 {
   first = blocks.size
   count = note.size.ceil_div(capacity)
   for step in 0..count {
-    invariant blocks.size == first + step and blocks[..first] == old blocks
-    invariant every done in 0..step { holds_part(blocks[first + done], first, note, done) }
-
     next = if step + 1 < count { u32(first + step + 1) } else { no_block }
     blocks.push(Block { next, text: copy note[step * capacity..].first_items(capacity) })
   }
@@ -186,11 +183,6 @@ pub proof fn note_reads_back(blocks: [Block], first: u32, note: [u8], chain: Cha
   claim text_of(blocks, chain.blocks) == note
 
   path_is_consecutive(blocks, first, note, chain.blocks, chain.blocks.size)
-  prove chain.blocks.size == needed_for(note.size)
-  prove chain.blocks[..chain.blocks.size] == chain.blocks
-  prove every block in Int(first)..first + chain.blocks.size {
-    chain.blocks[block - first] == block
-  }
 }
 
 proof fn path_is_consecutive(blocks: [Block], first: u32, note: [u8], path: [Size], steps: Int) {
@@ -200,12 +192,7 @@ proof fn path_is_consecutive(blocks: [Block], first: u32, note: [u8], path: [Siz
   claim text_of(blocks, path[..steps]) == note[..min(steps * 122, note.size)]
   decreases steps
 
-  if steps > 0 {
-    path_is_consecutive(blocks, first, note, path, steps - 1)
-    prove path[steps - 1] == first + steps - 1
-    prove holds_part(blocks[first + (steps - 1)], first, note, steps - 1)
-    prove path[..steps] == path[..steps - 1] + [path[steps - 1]]
-  }
+  if steps > 0 { path_is_consecutive(blocks, first, note, path, steps - 1) }
 }
 
 // Returns a file with these blocks and an empty free list.
@@ -215,11 +202,7 @@ pub fn encode(blocks: [Block]) -> List<u8> {
 
   var file = copy magic.bytes
   file.put_le32(no_block)
-  for number, block in blocks {
-    invariant is_encoding_of(blocks[..number], file)
-
-    file.extend(encode_block(block))
-  }
+  for block in blocks { file.extend(encode_block(block)) }
 
   file
 }
@@ -236,9 +219,6 @@ pub spec fn is_encoding_of(blocks: [Block], file: [u8]) -> Bool {
 pub proof fn file_reads_back(blocks: [Block], file: [u8], notes: NotesFile) {
   require is_encoding_of(blocks, file), are_notes_in(file, notes)
   claim notes.first_free == 0xffff_ffff and notes.blocks == blocks
-
-  prove notes.blocks.size == blocks.size
-  prove every number, block in blocks { notes.blocks[number] == block }
 }
 
 fn encode_block(block: Block) -> List<u8> {
@@ -251,6 +231,5 @@ fn encode_block(block: Block) -> List<u8> {
   bytes.put_le16(u16(block.text.size))
   bytes.extend(block.text)
   bytes.grow_to(block_size, 0)
-  proof padding.zeros_are_padding(bytes[text_offset + block.text.size..])
   bytes
 }

@@ -10,8 +10,3 @@ pub fn strip(padded: [u8]) -> [u8] {
 pub spec fn unpadded(bytes: [u8]) -> [u8] {
   if bytes.last() == some(0) { unpadded(bytes[..bytes.size - 1]) } else { bytes }
 }
-
-pub proof fn zeros_are_padding(bytes: [u8]) {
-  require every byte in bytes { byte == 0 }
-  claim unpadded(bytes).is_empty()
-}

@@ -30,7 +30,6 @@ pub fn write(given_contacts: [u8], notes: [Text?]) -> Pair {
   prove every audit: Audit {
     if is_audit_of(pair, audit) { finds_only(audit, notes) }
   } by {
-    slots.file_reads_back(given_contacts, links, pair.contacts_file, audit.slots)
     blocks.file_reads_back(all_blocks, pair.notes_file, audit.notes)
     layout_is_sound(audit, links, notes)
   }

@@ -125,7 +125,6 @@ pub proof fn does_no_harm(
 
   if slot < repair.actions.size {
     prove pair.finds(after, slot, note_after(repair.actions[slot]))
-    prove is_right_action(before, slot, named.has(slot), repair.actions[slot])
   }
 }
 

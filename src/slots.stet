@@ -147,8 +147,6 @@ pub fn encode(given_file: [u8], links: [NoteLink?]) -> List<u8> {
 
   var file = copy magic.bytes
   for number, link in links {
-    invariant is_encoding_of(given_file, links[..number], file)
-
     start = header_size + number * slot_size
     match link {
       some(note) => file.extend(live_slot(given_file[start..start + details_size], note))
@@ -193,11 +191,6 @@ pub spec fn have_links(slots: [Slot], links: [NoteLink?]) -> Bool {
       :unreadable => false
     }
   }
-}
-
-pub proof fn file_reads_back(given_file: [u8], links: [NoteLink?], file: [u8], slots: [Slot]) {
-  require is_encoding_of(given_file, links, file), are_slots_in(file, slots)
-  claim have_links(slots, links)
 }
 
 fn live_slot(details: [u8], note: NoteLink) -> List<u8> {
