@@ -3,7 +3,8 @@
 Reads the two files of the sales desk's old contact manager: contacts in fixed slots, and notes in
 chains of reusable blocks. It audits the chains against each other and the free list, exports the
 contacts, and sets aside the text that can't be trusted as anyone's note. Before it writes anything,
-it compares every undamaged entry with the old Python reader's.
+it compares every undamaged entry with the old Python reader's. With `--repair`, it also writes a
+sound pair of files that the desk can go on using.
 
 The old storage module is `legacy/contact_store.py`, which also describes the file format.
 
@@ -46,7 +47,7 @@ The `--out` folder mustn't exist yet. It gets three files, which only you can re
 |-|-|
 | 0 | Exported, and no damage was found |
 | 1 | Exported, and damage was found |
-| 2 | The command line is wrong, a file can't be read or is of the wrong kind, or Python can't start |
+| 2 | The command line is wrong, a file can't be read or is of the wrong kind, a slot can't be restored, or Python can't start |
 | 3 | The old reader disagreed, failed or crashed, so nothing was exported |
 | 4 | The export couldn't be saved, or its summary couldn't be printed |
 
@@ -55,8 +56,47 @@ partway may leave a plausible mix of old and new, such as half of each phone num
 
 The export is written in a private folder beside `--out`, `.partial-tree-of-NAME`, and then moved. A
 run that's killed may leave part of it there, until the next run with the same `--out` removes it.
+So a run refuses, with exit code 2, to be given a file that's in there.
 
 It works in memory. 50,000 contacts with 30 MB of notes take a second or two, and 280 MB.
+With `--repair` they take about twice as long, and 360 MB.
+
+## Repairing
+
+    tmp/contact-notes tmp/contacts.dat tmp/notes.dat --out tmp/mended --repair
+
+This adds `contacts.dat`, `notes.dat` and `repairs.json` to the folder, and a line to the summary:
+
+    Repair:    1 kept, 0 restored, 2 removed (1 restorable), 0 cleared
+
+The given files never change. The usual three files, the other four lines and exit codes 0 and 1
+still describe them, and not the repaired pair. All six files appear together or not at all.
+
+| Action | It's for | In the repaired pair |
+|-|-|-|
+| kept | an undamaged note, even an empty one | the same note |
+| restored | a restorable note that `--restore` names | that text, in blocks of its own |
+| removed | any other withheld note | the note `[Note removed by repair]` |
+| cleared | an unreadable slot | a deleted slot |
+
+Every slot keeps its number. Live contacts keep their details, so a garbled one is still reported
+afterward, and deleted slots are wiped. Notes are stored in slot order, with no other blocks and an
+empty free list. Text that was set aside isn't carried over unless it's restored, so keep
+`set-aside.json`.
+
+`repairs.json` has a row for each slot that was removed, restored or cleared. Its `blocks` are the
+contact's chain in the given files, in order, for finding and joining the pieces in `set-aside.json`.
+
+    {"slot":3,"name":"Cy Tanaka","action":"removed","restorable":true,"blocks":[1]}
+
+A note is *restorable* if it's withheld as disputed, yet its chain holds valid text of exactly the
+saved size and checksum. Once you've read that text and agree, repair the original files again, and
+name the slots, with commas between them:
+
+    tmp/contact-notes tmp/contacts.dat tmp/notes.dat --out tmp/settled --repair --restore 3
+
+If a named slot has no restorable note, nothing is written. `contacts.json` still withholds a
+restored note. To get it there, export the repaired pair.
 
 ## What's proved, checked and tested
 
@@ -78,9 +118,23 @@ It works in memory. 50,000 contacts with 30 MB of notes take a second or two, an
   blocks, and `claimed_by` has exactly the slots whose chains include them.
 - What's handed over to be saved is those three files, made from the two that the command line names,
   and from the very entries that passed the comparison with the old reader. It goes to the `--out`
-  folder, and nothing else writes a file.
+  folder, and nothing else writes a file. Only `--repair` adds to them, and only its own three.
 - A run is called clean only if its export was saved, no slot was unreadable or garbled, no note was
   withheld, the free list ends properly, and every block is free or in an exported note.
+
+**Proved of a repair,** for any two files, however damaged:
+
+- Each slot gets the action in the table above. A note is restored exactly when the command line
+  names its slot and it's restorable, and it's then exactly its chain's text. A list of slots is
+  accepted exactly when every slot in it is restorable.
+- Read back, the repaired pair has only used blocks, an empty free list, no withheld note and no
+  unreadable slot. It has every undamaged note character for character, and any other note is the
+  notice or a restored one.
+- The same slots are live in it, with their details byte for byte. Every other slot is deleted, and
+  has only zero bytes before its status.
+- `repairs.json` has a row for just the slots that were removed, restored or cleared, in order, with
+  the right name, action, `restorable` and chain, and nothing else.
+- The pair that's handed over to be saved is the one that passed the comparison with the old reader.
 
 **Where the proofs stop:**
 
@@ -88,14 +142,15 @@ It works in memory. 50,000 contacts with 30 MB of notes take a second or two, an
   damaged. That other damage never stops an export is only tested.
 - Each row is proved to be one line of JSON with the right values, and the lines to be joined by
   commas between brackets. The names of the keys, and that the whole file parses, are only tested.
-- They follow the three files as far as `save` in `src/main.stet`, which is proved to ask for a new,
+- They follow the files as far as `save` in `src/main.stet`, which is proved to ask for a new,
   private folder. That it writes them there, whole or not at all, is only tested.
 - They take the format from the old module's description, and CRC-32 and UTF-8 from Stet's library.
   Other text with the same size and checksum would pass for a note.
 
-**Checked on every run:** each undamaged entry equals the old reader's, character for character. The
-program can read only the two files, and write only the `--out` folder and its partial copy. The
-Python runs in a sandbox, and is given only their bytes.
+**Checked on every run:** each undamaged entry equals the old reader's, character for character. In a
+repaired pair, the old reader finds exactly the intended contacts and notes. The program can read only
+the two files, and write only the `--out` folder and its partial copy. The Python runs in a sandbox,
+and is given only the bytes of those files, or of the repaired pair.
 
 **Also only tested:** the order of the pieces that are set aside, and that they aren't split more than
 they need be; the summary, the messages and the exit codes, including those for an old reader that
@@ -103,3 +158,9 @@ raises an exception, crashes or can't start; that sound files are called clean; 
 One test interrupts the old module's saves at random bytes, compares the classes with a separate
 model's, and checks that nobody gets another's note and that no deleted contact comes back. Another stops
 updates at every byte of a slot, and asks the old module which results it could have saved.
+
+**Of a repair, these are only tested:** that its notes are in slot order, byte for byte as the old
+module would save them; that repairing it again gives the same bytes; which lists `--restore` calls
+malformed, and which slot a refusal names; and the refusal of a file in the partial folder. One test
+repairs randomly damaged files, compares the result with a separate model's, and has the old module
+go on saving into it.
