@@ -46,4 +46,5 @@ None.
 - `--restore` is checked before the old reader is asked, so exit code 2 comes before 3.
 - A note that an earlier repair removed is an ordinary note in that pair, and counts as kept.
 - A given file that's inside `--out`'s partial folder is refused with exit code 2, since the run would
-  remove it. A killed repair can leave a pair there.
+  remove it. A killed repair can leave a pair there. So is one in any partial folder that's named by
+  a hash, as that of a very long `--out` is.

@@ -142,7 +142,10 @@ fn refuse_if_in_partial_copy(file: cli.File, out: cli.File) {
 
   // Some files that can be read, such as pipes, have no real path.
   path = io.real_path(file.path()) catch _ { "/{file}" }
-  if path.contains("/.partial-tree-of-{name}/") {
+
+  // If --out's name is very long, the folder has a hash in its place, which may be this run's.
+  is_hashed = path.cut_text("/.partial-tree-").1 is some(rest) and not rest.starts_with("of-")
+  if is_hashed or path.contains("/.partial-tree-of-{name}/") {
     fail Failure {
       outcome: :bad_input,
       message: "{file} is in an unfinished export to {out}, which this run would remove",

@@ -48,6 +48,11 @@ for files in "$left/contacts.dat notes" "contacts link"; do
   cmp mended/notes.dat $left/notes.dat
 done
 "$PROGRAM" $left/contacts.dat link --out elsewhere > /dev/null
+
+# That folder is named by a hash if --out's name is very long.
+mv .partial-tree-of-retry .partial-tree-12-34
+"$PROGRAM" .partial-tree-12-34/.partial-tree-1234567/contacts.dat notes --out long 2>&1 | grep -q 'unfinished export'
+
 cat mended/notes.dat | "$PROGRAM" mended/contacts.dat /dev/stdin --out piped > /dev/null
 
 "$PROGRAM" --help | grep -q usage
