@@ -2,7 +2,10 @@
 
 ## Open questions
 
-None.
+- Should `--replace` be allowed to replace the folder that holds a given file, as in
+  `export/contacts.dat export/notes.dat --out export --replace`? The ticket says that an earlier export
+  is replaced, but that would remove the files that were read, against rule 6, and they may be the
+  desk's working pair. For now it's refused with exit code 2.
 
 ## Rules that must always hold
 
@@ -15,6 +18,9 @@ None.
 6. The two files that are read never change, and an export appears whole or not at all.
 7. However damaged the given files, a repaired pair has only used blocks, no withheld note and no
    unreadable slot, and has every undamaged note character for character.
+8. Nothing but an earlier export is ever replaced, and only with `--replace`.
+9. A run that doesn't save its export leaves the earlier one as it was. The folder never has a mix of
+   two runs' files.
 
 ## Other rules
 
@@ -48,3 +54,9 @@ None.
 - A given file that's inside `--out`'s partial folder is refused with exit code 2, since the run would
   remove it. A killed repair can leave a pair there. So is one in any partial folder that's named by
   a hash, as that of a very long `--out` is.
+- With `--replace`, what's at `--out` is judged last. So the refusal of a given file in an earlier
+  export (2) comes after the old reader's verdict (3), and a folder that isn't an earlier export gets
+  4 even if a given file is in it.
+- A given file is in an earlier export even if it's named through a symbolic link. A hard link
+  elsewhere isn't, since it outlasts the replacement.
+- A replaced folder is private even if the earlier one had been opened to other users.
