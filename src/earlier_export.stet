@@ -1,0 +1,47 @@
+// Recognizes an earlier export, which is all that --replace may replace.
+import file_details
+import io
+
+const usual_names: List<Text> = ["contacts.json", "set-aside.json", "audit.json"]
+const repair_names: List<Text> = ["contacts.dat", "notes.dat", "repairs.json"]
+
+pub type Found = nothing | export | something_else
+
+pub fn look_at(path: Path) -> Found {
+  // **An export is a folder, and not a link to one, whose listing is an export's.**
+  claim if succeeds and result is :export {
+    (any file_details.metadata(examined, follow) returned details {
+      examined == path and not follow and details is some(found) and found.kind is :folder
+    }) and (any io.list(listed) returned listing { listed == path and is_export_listing(listing) })
+  }
+
+  claim if succeeds and result is :nothing { file_details.metadata(path, false) returned none }
+
+  details = file_details.metadata(path, false) else return :nothing
+  if details.kind is :folder and is_export_listing(io.list(path)) {
+    :export
+  } else {
+    :something_else
+  }
+}
+
+fn is_export_listing(listing: [io.Entry]) -> Bool {
+  claim result
+    == (lists(listing, "contacts.json")
+      and lists(listing, "set-aside.json")
+      and lists(listing, "audit.json")
+      and every entry in listing { entry.stat.kind is :file and is_export_name(entry.name) })
+
+  usual_names.all(name => listing.any(entry => entry.name == name))
+    and listing.all(entry => entry.stat.kind is :file)
+    and listing.all(entry => usual_names.has(entry.name) or repair_names.has(entry.name))
+}
+
+spec fn lists(listing: [io.Entry], name: Str) -> Bool {
+  any entry in listing { entry.name == name }
+}
+
+spec fn is_export_name(name: Str) -> Bool {
+  name is "contacts.json" | "set-aside.json" | "audit.json"
+    or name is "contacts.dat" | "notes.dat" | "repairs.json"
+}
