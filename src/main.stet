@@ -1,16 +1,19 @@
-// contact-notes CONTACTS NOTES --out FOLDER [--repair [--restore SLOTS]]
+// contact-notes CONTACTS NOTES --out FOLDER [--replace] [--repair [--restore SLOTS]]
 //
-// Audits the old contact manager's two files, and exports what can be trusted to a new folder.
-// A repair adds a sound pair of files to that folder.
+// Audits the old contact manager's two files, and exports what can be trusted to a new folder,
+// which may take the place of an earlier export. A repair adds a sound pair of files to it.
 import cli
+import error
 import file_trees
 import glue
 import io
 import system
 import tasks
+import unix { ProcessControl }
 import ./audit { Audit }
 import ./blocks
 import ./comparison
+import ./earlier_export
 import ./entries { Entry }
 import ./old_reader { OldReader }
 import ./repair { Repair }
@@ -19,23 +22,28 @@ import ./restore { is_slot_list }
 import ./slots
 
 // **What's saved is what the old reader confirmed,** in the two files that the command line names.
-claim before save(folder, export) {
+claim before save(saved_options, export) {
   any cli.read<Options>(_, _, _, _, _) returned options {
-    folder == options.out and any comparison.check(contacts_file, notes_file, compared) returned _ {
-      was_read(options.contacts, contacts_file)
-        and was_read(options.notes, notes_file)
-        and OldReader.read(contacts_file, notes_file, _) returned _
-        and is_export_of(options, contacts_file, notes_file, compared, export)
-    }
+    saved_options == options
+      and any comparison.check(contacts_file, notes_file, compared) returned _ {
+        was_read(options.contacts, contacts_file)
+          and was_read(options.notes, notes_file)
+          and OldReader.read(contacts_file, notes_file, _) returned _
+          and is_export_of(options, contacts_file, notes_file, compared, export)
+      }
   }
 }
 
 // Only `save` writes, and only a new folder, which is private and survives a power cut.
 claim before file_trees.save_tree_with(_, options, _) inside save {
-  not options.replace_target
-    and not options.allow_empty_target
-    and options.mode == 0o600
-    and options.durable
+  not options.allow_empty_target and options.mode == 0o600 and options.durable
+}
+
+// **Nothing is replaced without --replace.**
+claim before file_trees.save_tree_with(_, tree_options, _) {
+  any cli.read<Options>(_, _, _, _, _) returned options {
+    tree_options.replace_target == options.replace
+  }
 }
 
 spec fn was_read(file: cli.File, contents: [u8]) -> Bool {
@@ -101,6 +109,7 @@ data Options {
   contacts: cli.File,
   notes: cli.File,
   out: cli.File,        // the folder to create for the export
+  replace: Bool,        // if that folder is an earlier export, replace it and keep no copy
   repair: Bool,         // add a sound pair of files, and a list of what to follow up
   restore: List<Text>,  // with --repair, give these slots their disputed notes, as in 3,17
 }
@@ -177,14 +186,49 @@ fn confirm_repair(audit: Audit, repaired: Repair) {
   })
 }
 
-fn save(folder: cli.File, files: [File]) {
-  claim before file_trees.save_tree_with(path, _, _) { path == folder.path() }
+fn not_an_export(folder: cli.File) -> Failure {
+  Failure {
+    outcome: :output_lost,
+    message: "{folder} isn't an earlier export, so it wasn't replaced",
+  }
+}
 
-  options = system.TreeOptions { max_total_bytes: Size.largest() }
-  file_trees.save_tree_with(folder.path(), options, tree => {
+fn check_replaceable(options: Options) {
+  if earlier_export.look_at(options.out.path()) is :something_else {
+    fail not_an_export(options.out)
+  }
+}
+
+// A save refuses some things, such as a link, before it gets as far as `check_replaceable`.
+fn not_saved(options: Options, reason: Str) -> Failure {
+  is_in_the_way = options.replace
+    and ((earlier_export.look_at(options.out.path()) is :something_else) catch _ { false })
+
+  if is_in_the_way { return not_an_export(options.out) }
+  Failure { outcome: :output_lost, message: "can't create {options.out}: {reason}" }
+}
+
+fn save(options: Options, files: [File]) {
+  claim before file_trees.save_tree_with(path, _, _) { path == options.out.path() }
+
+  // The new folder gets the permissions of the one that it replaces, less the umask.
+  if options.replace { _ = ProcessControl.umask(0o077) }
+  tree_options = system.TreeOptions {
+    max_total_bytes: Size.largest(),
+    replace_target: options.replace,
+  }
+
+  file_trees.save_tree_with(options.out.path(), tree_options, tree => {
     for (name, contents) in files { tree.add_file(name, add => add(contents)) }
+
+    // Other runs are locked out here, and it's the last chance to notice a file that someone added.
+    if options.replace { check_replaceable(options) }
   }) catch e {
-    fail Failure { outcome: :output_lost, message: "can't create {folder}: {e}" }
+    fail match e {
+      Failure(refusal) => refusal
+      io.Error(reason) => not_saved(options, "{reason}")
+      error.Error(reason) => not_saved(options, "{reason}")
+    }
   }
 }
 
@@ -224,7 +268,7 @@ fn run(options: Options) -> Outcome {
     summary.add("\n" + report.repair_summary(repaired.actions))
   }
 
-  save(options.out, files)
+  save(options, files)
   io.write_stdout(summary + "\n") catch e {
     fail Failure {
       outcome: :output_lost,

@@ -1,8 +1,9 @@
 // These tests run the real main, and the real old reader, on a simulated machine.
 import server/scenarios {
   CommandResult, check_all_or_nothing, check_concurrent, read_file, read_file_bytes, run_command,
-  start_command,
+  start_command, main_host, write_file,
 }
+import sim
 import ./old_reader { OldEntry, OldReader }
 import ./samples {
   block_bytes, contacts_file, last, live, no_block, notes_file, padded, slot_bytes,
@@ -441,5 +442,161 @@ test "--restore needs --repair, and a list" with scenarios {
     result = run_command("{command} {options}")
     expect result.exit_code == 2 and result.stdout == "" and result.stderr.contains(message)
     expect has_saved_nothing()
+  })
+}
+
+const replace_command = "{command} --replace"
+
+// Every file on the machine, so that a copy in a partial folder would show.
+fn all_files() -> Map<Text, List<u8>> { main_host().edit_disk(disk => disk.files) }
+
+fn refused_as_no_export(name: Str) -> CommandResult {
+  CommandResult {
+    exit_code: 4,
+    stderr: "contact-notes: {name} isn't an earlier export, so it wasn't replaced\n",
+  }
+}
+
+test "one folder can be used for run after run" with scenarios {
+  anns_note = "Prefers mornings. Ref 81"
+  debt = "Owes us for March. " + "Call again about the invoice. ".repeat(9) + "Ref 116"
+  contacts = contacts_file([
+    slot_bytes('L', concat([padded("Ann Weber", 50), "Weber AG"]), 0, anns_note),
+    slot_bytes('L', "Bob Reyes", 1, "Wants a quote for 400 drills."),
+    slot_bytes('D', "Dee Okafor", 99, ""),
+    slot_bytes('L', "Cy Tanaka", 1, debt),
+  ])
+
+  notes = notes_file(99, [
+    block_bytes(99, anns_note),
+    block_bytes(2, debt[..122]),
+    block_bytes(3, debt[122..244]),
+    block_bytes(99, debt[244..]),
+  ])
+
+  summary = """
+    Contacts:  3 exported, 1 deleted, 0 unreadable
+    Notes:     1 match the old reader's, 2 withheld
+    Blocks:    3 used, 0 free, 0 orphaned, 1 disputed
+    Free list: leads to a block that doesn't exist
+    """
+
+  with_files(contacts, notes, () => {
+    expect run_command("{replace_command} --repair")
+      == printed(1, [summary, "Repair:    1 kept, 0 restored, 2 removed (1 restorable), 0 cleared"])
+
+    expect run_command(command) == CommandResult {
+      exit_code: 4,
+      stderr: "contact-notes: can't create export: it already exists\n",
+    }
+
+    expect run_command("{replace_command} --repair --restore 3")
+      == printed(1, [summary, "Repair:    1 kept, 1 restored, 1 removed (0 restorable), 0 cleared"])
+
+    expect run_command("{replace_command} --repair --restore 1")
+      == CommandResult { exit_code: 2, stderr: "contact-notes: slot 1 can't be restored\n" }
+
+    expect run_command("export/contacts.dat export/notes.dat --out check") == printed(0, [
+      "Contacts:  3 exported, 1 deleted, 0 unreadable",
+      "Notes:     3 match the old reader's, 0 withheld",
+      "Blocks:    5 used, 0 free, 0 orphaned, 0 disputed",
+      "Free list: ends properly",
+    ])
+
+    expect run_command(replace_command) == printed(1, [summary])
+    missing = `"export/contacts.dat": no such file or folder`
+    expect run_command("export/contacts.dat export/notes.dat --out check-again")
+      == CommandResult { exit_code: 2, stderr: "contact-notes: {missing}\n" }
+  })
+}
+
+test "a replacement leaves just what the same run would in a new folder" with scenarios {
+  options = each("", " --repair --restore 3")
+  with_crossed_files(() => {
+    supports_swaps = each(true, false)
+    main_host().edit_disk(disk => { disk.supports_swaps = supports_swaps })
+    fresh = run_command(command + options)
+    fresh_files = all_files()
+    for name in ["contacts.json", "notes.dat"] { write_file("export/{name}", "stale") }
+    expect run_command(replace_command + options) == fresh
+    expect all_files() == fresh_files
+  })
+}
+
+test "nothing but an earlier export is replaced" with scenarios {
+  with_sound_files(() => {
+    for name in usual_files { write_file("mine/{name}", "[]\n") }
+    write_file("mine/todo.txt", "Ring Bob.\n")
+    before = all_files()
+    out = each("mine", "mine/todo.txt", "notes", ".")
+    expect run_command("contacts notes --out {out} --replace") == refused_as_no_export(out)
+    expect all_files() == before
+  })
+}
+
+test "exit codes 2 and 3 come first, and leave the folder as it was" with scenarios {
+  with_sound_files(() => {
+    expect run_command(repair_command).exit_code == 0
+    if each(false, true) { write_file("export/todo.txt", "Ring Bob.\n") }
+    before = all_files()
+    expect run_command("notes notes --out export --replace").exit_code == 2
+    expect run_command("{replace_command} --repair --restore 0").exit_code == 2
+    OldReader.read.answer_next([none])
+    expect run_command(replace_command).exit_code == 3
+    expect all_files() == before
+  })
+}
+
+test "a full disk leaves the earlier export as it was" with scenarios {
+  with_crossed_files(() => {
+    expect run_command(repair_command).exit_code == 1
+    before = all_files()
+    main_host().edit_disk(disk => { disk.free_bytes = 600 })
+    result = run_command(replace_command)
+    expect result.exit_code == 4 and result.stdout == "" and result.stderr.contains("can't create")
+    expect all_files() == before
+  })
+}
+
+test "whatever fails, the folder has one run's files" with scenarios {
+  with_sound_files(() => {
+    for name in usual_files { write_file("export/{name}", "earlier") }
+    for name in repair_files { write_file("export/{name}", "earlier") }
+    check_all_or_nothing(replace_command)
+  })
+}
+
+test "two replacements act as if one ran after the other" with scenarios {
+  with_sound_files(() => {
+    if each(false, true) { expect run_command(command).exit_code == 0 }
+    check_concurrent(replace_command, "{replace_command} --repair", busy: ["it's busy"])
+  })
+}
+
+test "a file that's added while the new export is being written isn't lost" with scenarios {
+  with_sound_files(() => {
+    if each(false, true) {
+      for name in usual_files { write_file("export/{name}", "earlier") }
+    }
+
+    operation = each(1..=80)
+    (result, was_added) = sim.pause_at_file_operation(
+      operation,
+      1m,
+      () => run_command(replace_command),
+      _ => {
+        is_written =
+          all_files().any((path, bytes) => path.ends_with("audit.json") and bytes.contains("used"))
+        if not is_written { write_file("export/todo.txt", "Ring Bob.\n") }
+        not is_written
+      },
+    )
+
+    if operation == 1 { expect was_added == true }
+    if operation == 80 { expect was_added != true }  // So no operation was left out.
+    if was_added == true {
+      expect result == refused_as_no_export("export")
+      expect read_file("export/todo.txt") == "Ring Bob.\n"
+    }
   })
 }

@@ -1,0 +1,40 @@
+#!/bin/sh
+# Tries --replace on the built program, $PROGRAM, with real modes and links.
+set -eu
+umask 0  # so that only the program can make the export private
+
+# exits CODE ARGUMENT...
+exits() {
+  wanted=$1
+  shift
+  code=0
+  "$PROGRAM" "$@" > summary 2> error || code=$?
+  test "$code" = "$wanted" || { echo "$* exited with $code"; cat error; exit 1; }
+}
+
+python3 -B "$(dirname "$0")/../legacy/make_sample.py" contacts notes
+mkdir desk
+exits 1 contacts notes --out fresh
+exits 1 contacts notes --out desk/export --replace --repair
+
+# The new export is private even if the earlier one was opened up, and no copy is kept.
+chmod -R a+rwX desk/export
+exits 1 contacts notes --out desk/export/ --replace
+diff -r fresh desk/export
+test "$(ls -ld fresh desk/export | grep -c '^drwx------')" = 2
+test "$(ls -l desk/export | grep -c '^-rw-------')" = 3
+test "$(ls -A desk)" = export
+
+# Anything else is refused, and left as it was.
+mkdir desk/empty desk/linked
+ln -s ../export/contacts.json ../export/set-aside.json ../export/audit.json desk/linked
+ln -s export desk/link
+ln -s nowhere desk/dangling
+mkfifo desk/pipe
+ls -AilR desk > before
+for out in empty linked link link/ dangling pipe; do
+  exits 4 contacts notes --out desk/$out --replace --repair
+  grep -q "desk/$out isn't an earlier export" error
+  test ! -s summary
+  ls -AilR desk | diff before -
+done
