@@ -45,3 +45,13 @@ spec fn is_export_name(name: Str) -> Bool {
   name is "contacts.json" | "set-aside.json" | "audit.json"
     or name is "contacts.dat" | "notes.dat" | "repairs.json"
 }
+
+// Whether replacing the export at `folder` would remove `file`, however either is spelled.
+pub fn holds(folder: Path, file: Path) -> Bool {
+  details = file_details.metadata(file, true) else return false
+  is_listed = io.list(folder)
+    .any(entry => entry.stat.device == details.device and entry.stat.inode == details.inode)
+
+  // A hard link outside the folder would outlast it.
+  is_listed and (details.links <= 1 or io.is_within(file, folder))
+}

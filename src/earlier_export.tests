@@ -58,3 +58,25 @@ test "a link isn't an export, wherever it leads" {
   expect look_at("link") == :something_else
   expect look_at("link/") == :something_else
 }
+
+test "an export holds its files, by any path" {
+  make_export()
+  file_details.make_symlink("out/audit.json", "link")
+  file_details.make_symlink("out", "linked")
+  if each(false, true) { file_details.make_hard_link("out/audit.json", "hard") }
+  expect holds("out", "out/audit.json") and holds("./out/", "out/../out/audit.json")
+  expect holds("out", "link") and holds("out", "linked/audit.json")
+}
+
+test "an export holds its files on a disk that ignores case" {
+  Fs.ignores_case = true
+  make_export()
+  expect holds("out", "OUT/Audit.json")
+}
+
+test "an export doesn't hold a copy, or a hard link that's elsewhere" {
+  make_export()
+  Fs.files["out2/audit.json"] = []
+  file_details.make_hard_link("out/audit.json", "hard")
+  expect not holds("out", "out2/audit.json") and not holds("out", "hard")
+}

@@ -194,8 +194,22 @@ fn not_an_export(folder: cli.File) -> Failure {
 }
 
 fn check_replaceable(options: Options) {
-  if earlier_export.look_at(options.out.path()) is :something_else {
-    fail not_an_export(options.out)
+  match earlier_export.look_at(options.out.path()) {
+    :nothing => {}
+    :something_else => fail not_an_export(options.out)
+    :export => {
+      refuse_if_in_export(options.contacts, options.out)
+      refuse_if_in_export(options.notes, options.out)
+    }
+  }
+}
+
+fn refuse_if_in_export(file: cli.File, out: cli.File) {
+  if earlier_export.holds(out.path(), file.path()) {
+    fail Failure {
+      outcome: :bad_input,
+      message: "{file} is in the earlier export to {out}, which this run would remove",
+    }
   }
 }
 

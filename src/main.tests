@@ -600,3 +600,24 @@ test "a file that's added while the new export is being written isn't lost" with
     }
   })
 }
+
+test "an earlier export isn't replaced if it has a given file" with scenarios {
+  (given, named) = each(
+    ("export/contacts.dat export/notes.dat", "export/contacts.dat"),
+    ("export/contacts.dat notes", "export/contacts.dat"),
+    ("contacts export/notes.dat", "export/notes.dat"),
+  )
+
+  with_sound_files(() => {
+    expect run_command(repair_command).exit_code == 0
+    before = all_files()
+    arguments = "{given} --out export --replace" + each("", " --repair")
+    message = "{named} is in the earlier export to export, which this run would remove"
+    expect run_command(arguments)
+      == CommandResult { exit_code: 2, stderr: "contact-notes: {message}\n" }
+    expect all_files() == before
+
+    write_file("export/todo.txt", "Ring Bob.\n")
+    expect run_command(arguments) == refused_as_no_export("export")
+  })
+}

@@ -38,3 +38,18 @@ for out in empty linked link link/ dangling pipe; do
   test ! -s summary
   ls -AilR desk | diff before -
 done
+
+# A given file is never removed with the earlier export, however it's named.
+exits 1 contacts notes --out desk/export --replace --repair
+ln -s desk/export/notes.dat soft
+ln desk/export/notes.dat hard
+ls -il desk/export > before
+for files in "desk/link/contacts.dat notes" "contacts soft" "contacts /dev/stdin"; do
+  exits 2 $files --out desk/export --replace --repair < desk/export/notes.dat
+  grep -q 'which this run would remove' error
+  ls -il desk/export | diff before -
+done
+
+# A pipe or a hard link isn't removed with it.
+cat desk/export/contacts.dat | exits 0 /dev/stdin hard --out desk/export --replace
+test -s hard
