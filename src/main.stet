@@ -194,6 +194,15 @@ fn not_an_export(folder: cli.File) -> Failure {
 }
 
 fn check_replaceable(options: Options) {
+  // **It passes only a free name, or an earlier export that has neither given file.**
+  claim if succeeds {
+    out = options.out.path()
+    earlier_export.look_at(out) returned :nothing
+      or (earlier_export.look_at(out) returned :export
+        and earlier_export.holds(out, options.contacts.path()) returned false
+        and earlier_export.holds(out, options.notes.path()) returned false)
+  }
+
   match earlier_export.look_at(options.out.path()) {
     :nothing => {}
     :something_else => fail not_an_export(options.out)
@@ -205,6 +214,8 @@ fn check_replaceable(options: Options) {
 }
 
 fn refuse_if_in_export(file: cli.File, out: cli.File) {
+  claim if succeeds { earlier_export.holds(out.path(), file.path()) returned false }
+
   if earlier_export.holds(out.path(), file.path()) {
     fail Failure {
       outcome: :bad_input,
@@ -233,6 +244,9 @@ fn save(options: Options, files: [File]) {
   }
 
   file_trees.save_tree_with(options.out.path(), tree_options, tree => {
+    // Nothing is put in place unless this succeeds.
+    claim if succeeds and options.replace { check_replaceable(options) returned _ }
+
     for (name, contents) in files { tree.add_file(name, add => add(contents)) }
 
     // Other runs are locked out here, and it's the last chance to notice a file that someone added.
