@@ -32,7 +32,7 @@ The sample has had two saves interrupted, so that prints:
 | orphaned | in neither |
 | disputed | in several live contacts' chains, or in one and on the free list |
 
-The `--out` folder mustn't exist yet. It gets three files, which only you can read:
+Without `--replace`, the `--out` folder mustn't exist yet. It gets three files, which only you can read:
 
 - `contacts.json` has each live contact. A damaged note is null, and `note_damage` says why:
   `disputed`, `loops`, `cut_short`, or `overwritten` if it isn't the text that was saved.
@@ -47,9 +47,9 @@ The `--out` folder mustn't exist yet. It gets three files, which only you can re
 |-|-|
 | 0 | Exported, and no damage was found |
 | 1 | Exported, and damage was found |
-| 2 | The command line is wrong, a file can't be read or is of the wrong kind, a slot can't be restored, or Python can't start |
+| 2 | The command line is wrong, a file can't be read, is of the wrong kind or would be removed by the run, a slot can't be restored, or Python can't start |
 | 3 | The old reader disagreed, failed or crashed, so nothing was exported |
-| 4 | The export couldn't be saved, or its summary couldn't be printed |
+| 4 | `--out` is in the way, the export couldn't be saved, or its summary couldn't be printed |
 
 Exit code 0 doesn't vouch for a contact's details, which have no checksum. An update that stopped
 partway may leave a plausible mix of old and new, such as half of each phone number.
@@ -98,6 +98,31 @@ name the slots, with commas between them:
 If a named slot has no restorable note, nothing is written. `contacts.json` still withholds a
 restored note. To get it there, export the repaired pair.
 
+## Replacing an earlier export
+
+    tmp/contact-notes tmp/contacts.dat tmp/notes.dat --out tmp/export --replace
+
+With `--replace`, you can use one folder every time, with or without `--repair` and `--restore`. The
+new export takes the earlier one's place once it's complete, and has just the files that a new folder
+would. It's as private, even if you had opened up the earlier one.
+
+**No copy of the earlier export is kept.** Its `set-aside.json` and any repaired pair are gone, so
+first copy out what you still need. A run that's given a file in there is refused with exit code 2.
+
+An *earlier export* is a folder that has the three usual files, may have any of a repair's three, and
+has nothing else. All must be ordinary files, but their contents aren't checked. Anything else at
+`--out`, even an empty folder or a symbolic link, is refused with exit code 4.
+
+- Don't save into the folder during a run. It's checked once the new files are written, but a file
+  that's added after that, while they're being synced, is removed with the earlier export.
+- If a run is killed or the disk fails just after the swap, the folder has the whole new export, and
+  the earlier one may stay in the partial folder until the next run. A message that ends "it may or
+  may not have been done" means that the folder has one or the other.
+- On a disk that can't swap two folders, such as NFS, SMB or exFAT, `--out` is missing for a moment.
+  If a run is killed then, the next one puts the earlier export back first.
+- An earlier export is left as it was, with exit code 4, if it's another user's, is read-only, is
+  shared with another group, or is the working folder. Name it as `export`, and not as `export/.`.
+
 ## What's proved, checked and tested
 
 **Proved,** for any two files, however damaged:
@@ -136,14 +161,20 @@ restored note. To get it there, export the repaired pair.
   the right name, action, `restorable` and chain, and nothing else.
 - The pair that's handed over to be saved is the one that passed the comparison with the old reader.
 
+**Proved of a replacement:**
+
+- The save is allowed to replace a folder exactly when the command line has `--replace`.
+- The new export is then finished only after a look at `--out` has found nothing there, or an earlier
+  export as defined above, which has passed the check that neither given file is in it.
+
 **Where the proofs stop:**
 
 - They say what an export has if one is saved. Nothing is exported if either file's header is
   damaged. That other damage never stops an export is only tested.
 - Each row is proved to be one line of JSON with the right values, and the lines to be joined by
   commas between brackets. The names of the keys, and that the whole file parses, are only tested.
-- They follow the files as far as `save` in `src/main.stet`, which is proved to ask for a new,
-  private folder. That it writes them there, whole or not at all, is only tested.
+- They follow the files as far as `save` in `src/main.stet`, which is proved to ask for a new
+  folder of private files. That it writes them there, whole or not at all, is only tested.
 - They take the format from the old module's description, and CRC-32 and UTF-8 from Stet's library.
   Other text with the same size and checksum would pass for a note.
 
@@ -164,3 +195,7 @@ module would save them; that repairing it again gives the same bytes; which list
 malformed, and which slot a refusal names; and the refusal of a file in the partial folder. One test
 repairs randomly damaged files, compares the result with a separate model's, and has the old module
 go on saving into it.
+
+**Of a replacement, these are only tested:** that an earlier export is accepted; finding a given file
+in it; that the new folder is private, and no copy is left; and that the folder has one run's files
+after a kill, a power cut, a failing disk or two runs at once.
