@@ -621,3 +621,27 @@ test "an earlier export isn't replaced if it has a given file" with scenarios {
     expect run_command(arguments) == refused_as_no_export("export")
   })
 }
+
+test "on a disk that can't swap, the run after a kill puts the earlier export back" with scenarios {
+  with_sound_files(() => {
+    for name in usual_files { write_file("export/{name}", "earlier") }
+    main_host().edit_disk(disk => { disk.supports_swaps = false })
+    before = all_files()
+    var operation = 0
+    while read_file("export/audit.json") == "earlier" {
+      expect all_files() == before
+      operation += 1
+      _ = sim.pause_at_file_operation(
+        operation,
+        1m,
+        () => run_command(replace_command),
+        _ => main_host().kill(),
+      )
+      was_missing = has_saved_nothing()
+      expect run_command(command).exit_code == 4
+      if was_missing { break }
+    }
+
+    expect all_files() == before
+  })
+}
