@@ -125,6 +125,8 @@ has nothing else. All must be ordinary files, but their contents aren't checked.
 
 ## What's proved, checked and tested
 
+Here a contact's *chain* is the blocks that its links lead to, up to as many as its note's size needs.
+
 **Proved,** for any two files, however damaged:
 
 - Each slot's status, details and note link, and each block's link, text and leftover, come from the
@@ -134,24 +136,24 @@ has nothing else. All must be ordinary files, but their contents aren't checked.
   are unreadable or garbled.
 - `contacts.json` has one row for each slot whose status byte says it's live, and for no other slot.
   The row has that slot's details.
-- A row has a note exactly when no other live contact's chain, nor the free list, has any of its
-  blocks, and they hold valid text of the saved size and checksum. It's then exactly that text.
+- A row has a note exactly when none of its chain's blocks is disputed, and they hold valid text of
+  the saved size and checksum. The note is then exactly that text.
   Otherwise the note is null, and `note_damage` names the right kind of damage.
 - Every block that's neither free nor in an exported note is in `set-aside.json` exactly once, and no
   other block is there. A piece has its blocks' text, in the order of their links, and any leftover
   after it, with the exact bytes in hex if those aren't UTF-8. Its `class` is that of each of its
   blocks, and `claimed_by` has exactly the slots whose chains include them.
-- What's handed over to be saved is those three files, made from the two that the command line names,
-  and from the very entries that passed the comparison with the old reader. It goes to the `--out`
-  folder, and nothing else writes a file. Only `--repair` adds to them, and only its own three.
-- A run is called clean only if its export was saved, no slot was unreadable or garbled, no note was
-  withheld, the free list ends properly, and every block is free or in an exported note.
+- An export is just those three files, or six with `--repair`. It's made from the two files that you
+  name, and only once their undamaged entries have matched the old reader's.
+- A saved export is judged clean only if no slot was unreadable or garbled, no note was withheld, the
+  free list ends properly, and every block is free or in an exported note. That nothing else exits
+  with 0 is only tested.
 
 **Proved of a repair,** for any two files, however damaged:
 
 - Each slot gets the action in the table above. A note is restored exactly when the command line
-  names its slot and it's restorable, and it's then exactly its chain's text. A list of slots is
-  accepted exactly when every slot in it is restorable.
+  names its slot and it's restorable, and it's then exactly its chain's text. The check of
+  `--restore` passes exactly when every named slot is restorable.
 - Read back, the repaired pair has only used blocks, an empty free list, no withheld note and no
   unreadable slot. It has every undamaged note character for character, and any other note is the
   notice or a restored one.
@@ -159,13 +161,13 @@ has nothing else. All must be ordinary files, but their contents aren't checked.
   has only zero bytes before its status.
 - `repairs.json` has a row for just the slots that were removed, restored or cleared, in order, with
   the right name, action, `restorable` and chain, and nothing else.
-- The pair that's handed over to be saved is the one that passed the comparison with the old reader.
+- The pair in the export is the very one that the old reader confirmed.
 
 **Proved of a replacement:**
 
-- The save is allowed to replace a folder exactly when the command line has `--replace`.
-- The new export is then finished only after a look at `--out` has found nothing there, or an earlier
-  export as defined above, which has passed the check that neither given file is in it.
+- Nothing is replaced without `--replace`.
+- With it, the run looks at `--out`, and puts the new export there only if it found nothing or an
+  earlier export. Anything that's saved into the folder after that look isn't protected.
 
 **Where the proofs stop:**
 
@@ -173,15 +175,17 @@ has nothing else. All must be ordinary files, but their contents aren't checked.
   damaged. That other damage never stops an export is only tested.
 - Each row is proved to be one line of JSON with the right values, and the lines to be joined by
   commas between brackets. The names of the keys, and that the whole file parses, are only tested.
-- They follow the files as far as `save` in `src/main.stet`, which is proved to ask for a new
-  folder of private files. That it writes them there, whole or not at all, is only tested.
+- They cover what the files hold, and that the only thing written is one folder at `--out`. That the
+  files get there, whole or not at all, and that the folder is private, is only tested.
+- That the two given files are never removed is only tested. It depends on noticing that one is in the
+  earlier export or in the partial folder.
 - They take the format from the old module's description, and CRC-32 and UTF-8 from Stet's library.
   Other text with the same size and checksum would pass for a note.
 
 **Checked on every run:** each undamaged entry equals the old reader's, character for character. In a
-repaired pair, the old reader finds exactly the intended contacts and notes. The program can read only
-the two files, and write only the `--out` folder and its partial copy. The Python runs in a sandbox,
-and is given only the bytes of those files, or of the repaired pair.
+repaired pair, the old reader finds exactly the intended contacts and notes. The program can write
+only the `--out` folder and its partial copy, and read only those and the two given files. The Python
+runs in a sandbox, and is given only the bytes of the two files, or of the repaired pair.
 
 **Also only tested:** the order of the pieces that are set aside, and that they aren't split more than
 they need be; the summary, the messages and the exit codes, including those for an old reader that
@@ -192,10 +196,9 @@ updates at every byte of a slot, and asks the old module which results it could 
 
 **Of a repair, these are only tested:** that its notes are in slot order, byte for byte as the old
 module would save them; that repairing it again gives the same bytes; which lists `--restore` calls
-malformed, and which slot a refusal names; and the refusal of a file in the partial folder. One test
-repairs randomly damaged files, compares the result with a separate model's, and has the old module
-go on saving into it.
+malformed; and that a refusal stops the run, and which slot it names. One test repairs randomly
+damaged files, compares the result with a separate model's, and has the old module go on saving into it.
 
-**Of a replacement, these are only tested:** that an earlier export is accepted; finding a given file
-in it; that the new folder is private, and no copy is left; and that the folder has one run's files
-after a kill, a power cut, a failing disk or two runs at once.
+**Of a replacement, these are only tested:** that an earlier export is accepted; that no copy of it
+is left; and that the folder has one run's files after a kill, a power cut, a failing disk or two runs
+at once. REVIEWS.md has a case in which a copy is left, and one in which the new folder isn't private.
