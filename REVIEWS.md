@@ -73,3 +73,89 @@ I tried each of these. All but the last are gaps that README.md or NOTES.md alre
    "Asked us to erase her." in `set-aside.json`, with nothing to show that it had been deleted.
 6. **Should making an export read-only protect it from root too?** README.md says that a read-only
    one is left as it was. After `chmod -R a-w`, root's run replaced it. I tried no other user.
+
+## 2027-01-07, second review, of 3994673
+
+I found three more bugs. Bug 3 is in the audit, and the other two are rare cases in the partial
+folder. The code hasn't changed since the review above, so bugs 1 and 2 are still open. Everything was
+tried on the built program, on Linux, as root, and `c` and `n` are as above.
+
+**Tried:**
+
+- 3,000 random pairs with interrupted saves, changed links and sizes, or a notes file cut short. The
+  old module went on saving into each one that was called clean. Only bug 3 lost a note.
+- Every Unicode character in notes, and 194,481 odd byte sequences in details, with `--repair`.
+- Strange extra files in an earlier export, a folder that appears or is exchanged during a run, the
+  order and spelling of options, a FIFO, and a pipe that's silent for two minutes.
+- Starting Python: a hostile or empty environment, lookalike modules in the working folder, ignored
+  signals, low limits on open files and file size, and a program that's moved or reached by a link.
+- A given file in the partial folder, with odd names for `--out` and its parent. What follows a kill
+  on a disk that can't swap folders (by `strace -e inject`, and not on a real one).
+- Size, with `--repair`: 50,000 contacts that share the longest chain, a lost free list of 2 million
+  blocks, and 50,000 `--restore` options each took 4 s or less. 2.2 million contacts took 65 s and 4 GB.
+
+### Bug 3: a notes file that's cut just inside a free block is called clean
+
+    PYTHONPATH=legacy python3 -c '
+    from contact_store import *
+    with open_store("c2", "n2", create=True) as s:
+        s.add(Contact("Ann", note="Prefers mornings."))
+        s.delete(s.add(Contact("Bob", note="x" * 300)))'   # the free list is 1, 2, 3
+    truncate -s 272 n2                                     # 4 bytes of block 2 are left
+    contact-notes c2 n2 --out e
+
+**Right:** exit code 1, and `Free list: leads to a block that doesn't exist`. The file's last four
+bytes are block 2's link, `03 00 00 00`, and there's no block 3. README.md says that `audit.json` has
+"the free list's true ending", and that a link comes "from the bytes that the format gives" it. It
+calls both proved. Sizes of 268 and 274 get that answer.
+
+**Seen:** exit code 0, `Free list: ends properly` and `"free_list_ending":"end_mark"`, though the list
+has no end mark. It's the same for any size from 269 to 273, which leaves 1 to 5 bytes of the block.
+
+The export itself is right, but the desk is told that the pair needs no repair, and then loses text.
+I had the old module add Cy with the note `"y" * 200`, and then Dee with `"Dee owes us. " * 10`. Both
+saves finished. The last 78 characters of Cy's note had become the end of Dee's, and the next export
+withheld both notes. All 377 random pairs that were cut like this and called clean lost a note too.
+
+### Bug 4: a killed replacement's notes are kept for good, if an export is put back by hand
+
+This needs a disk that can't swap folders, as the first `inject` pretends. Unlike in bug 2, the partial
+folder isn't copied or opened up.
+
+    mkdir d
+    contact-notes c n --out d/export --repair
+    cp -a d/export backup
+    strace -f -o /dev/null -e inject=renameat2:error=EINVAL -e inject=renameat:signal=KILL:when=2 \
+      contact-notes c n --out d/export --replace     # killed while d/export is missing
+    cp -a backup d/export                            # someone notices, and puts it back
+    contact-notes c n --out d/export --replace
+    ls -AR d
+
+**Right:** only `export` is left, or else the run says that it kept something, as in bug 2.
+
+**Seen:** this run and the next exit with 1 and give no warning. The earlier export's six files and
+the killed run's three stay in `d/.partial-tree-of-export`.
+
+### Bug 5: the two given files are removed, with a very long `--out` inside a partial folder
+
+A user is unlikely to meet this. `--out`'s name must have at least 239 bytes, and a folder above it
+must be named like a partial one.
+
+    mkdir .partial-tree-of-z
+    out=.partial-tree-of-z/$(printf 'x%.0s' $(seq 239))
+    strace -f -o /dev/null -e inject=renameat2:signal=KILL contact-notes c n --out $out --repair
+    contact-notes $(find .partial-tree-of-z -name '*.dat' | sort) --out $out
+
+**Right:** exit code 2, with both files left alone, as under any other parent. NOTES.md says so of a
+file in "any partial folder that's named by a hash", and its rule 6 is that the two never change.
+
+**Seen:** exit code 0, and both files are gone.
+
+### For the owner to decide
+
+7. **Should an export that was already replaced come back?** On a disk that can't swap folders, I
+   killed a run just after its new export was in place (`when=3` in bug 4), and deleted `d/export`. The
+   next run, without `--replace`, put the older export there, and failed with "it already exists".
+8. **Should a file in another place's partial folder be refused?** A pair in
+   `a/.partial-tree-of-e` with `--out b/e` gets exit code 2 and "which this run would remove", though
+   the run wouldn't touch it. Another name for `--out` works.
