@@ -645,3 +645,62 @@ test "on a disk that can't swap, the run after a kill puts the earlier export ba
     expect all_files() == before
   })
 }
+
+const short_note = "Prefers mornings, room 149."
+const anns_slot = slot_bytes('L', "Ann", 0, short_note)
+const ann_and_bob = contacts_file([anns_slot, slot_bytes('D', "Bob", 1, "x".repeat(300))])
+
+// Bob's deleted note left the free list 1, 2 and then `link`. Block 2 starts at byte 268.
+fn notes_with_freed_blocks(link: u32) -> List<u8> {
+  notes_file(1, [
+    block_bytes(99, short_note),
+    block_bytes(2, samples.full),
+    block_bytes(link, samples.full),
+    block_bytes(99, "x".repeat(56)),
+  ])
+}
+
+fn summary_for_ann(deleted: Int, free: Int, free_list: Str) -> Text {
+  """
+    Contacts:  1 exported, {deleted} deleted, 0 unreadable
+    Notes:     1 match the old reader's, 0 withheld
+    Blocks:    1 used, {free} free, 0 orphaned, 0 disputed
+    Free list: {free_list}
+    """
+}
+
+const leads_nowhere = "leads to a block that doesn't exist"
+
+test "a free list that's cut inside a block's first six bytes doesn't end properly" with scenarios {
+  with_files(ann_and_bob, notes_with_freed_blocks(each(3, no_block))[..each(269..=273)], () => {
+    expect run_command(command) == printed(1, [summary_for_ann(1, 2, leads_nowhere)])
+    expect read_file("export/audit.json") is some(file)
+      and file.contains(`"free_list_ending":"missing_block"`)
+  })
+}
+
+test "the free list's first block may be the one that's cut" with scenarios {
+  notes = notes_file(1, [block_bytes(99, short_note), block_bytes(99, "")])
+  with_files(contacts_file([anns_slot]), notes[..141], () => {
+    expect run_command(command) == printed(1, [summary_for_ann(0, 1, leads_nowhere)])
+  })
+}
+
+test "a free block that's cut after six bytes still has its link" with scenarios {
+  (link, exit_code, free_list) = each((u32(1), u8(1), "loops"), (no_block, u8(0), "ends properly"))
+  with_files(ann_and_bob, notes_with_freed_blocks(link)[..274], () => {
+    expect run_command(command) == printed(exit_code, [summary_for_ann(1, 2, free_list)])
+  })
+}
+
+test "a repair mends a free list that's cut" with scenarios {
+  with_files(ann_and_bob, notes_with_freed_blocks(1)[..273], () => {
+    expect run_command(repair_command) == printed(1, [
+      summary_for_ann(1, 2, leads_nowhere),
+      "Repair:    1 kept, 0 restored, 0 removed (0 restorable), 0 cleared",
+    ])
+
+    expect run_command("export/contacts.dat export/notes.dat --out check")
+      == printed(0, [summary_for_ann(1, 0, "ends properly")])
+  })
+}
