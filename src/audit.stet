@@ -24,6 +24,22 @@ pub type Audit {
     fits(class, @chains.count(chain => chain.blocks.has(block)), @free_list.blocks.has(block))
   }
 
+// **The free list ends properly exactly when the file has its end mark.** This looks at the file's
+// own bytes, so it would catch a link that was made up as the blocks were read.
+pub proof fn free_list_ends_as_in(file: [u8], audit: Audit) {
+  require blocks.are_notes_in(file, audit.notes)
+  claim match last_free_link(file, audit.free_list.blocks) {
+    some(link) => (audit.free_list.ending is :end_mark) == (link == 0xffff_ffff)
+    none => audit.free_list.ending is :missing_block
+  }
+}
+
+// It's none if the list's last block has fewer than six of its bytes.
+spec fn last_free_link(file: [u8], free_blocks: [Size]) -> Int? {
+  (start, needed) = if free_blocks.last() is some(block) { (12 + block * 128, 6) } else { (8, 4) }
+  if start + needed <= file.size { little_endian(file[start..start + 4]) } else { none }
+}
+
 spec fn fits(class: Class, owners: Int, is_listed_free: Bool) -> Bool {
   match class {
     :used => owners == 1 and not is_listed_free
