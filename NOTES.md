@@ -21,6 +21,7 @@
 8. Nothing but an earlier export is ever replaced, and only with `--replace`.
 9. A run that doesn't save its export leaves the earlier one as it was. The folder never has a mix of
    two runs' files.
+10. The free list is said to end properly only if the notes file really has its end mark.
 
 ## Other rules
 
@@ -35,7 +36,9 @@
   reported by number, and is neither exported nor set aside, since it may have been deleted.
 - Text that's set aside may come from a deleted contact's note, if its blocks aren't classed as free.
   Nothing says whose it was.
-- A block that the file ends inside still counts, with as much of its text as is there.
+- A block that the file ends inside still counts, with as much of its text as is there. With only one
+  to five bytes, whatever they are, it has no link, so a free list that reaches it "leads to a block
+  that doesn't exist".
 - Garbled details are exported as the old reader shows them, with U+FFFD for a broken character, and
   the contact keeps its note. The summary counts garbled contacts only if there are any.
 - A piece that's set aside ends at a block that isn't full, or where the class or the claimants

@@ -12,13 +12,17 @@ pub const capacity = 122
 pub data NotesFile { first_free: u32, blocks: List<Block> }
 
 pub data Block {
-  next: u32,
+  next: u32?,  // none if the file ends inside the block's first six bytes
   text: List<u8>,
   leftover: List<u8> = [],  // older text beyond the block's size, which a save didn't get to wipe
 }
 
 // Why a chain goes no further.
-pub type Ending = end_mark | missing_block | loops | at_limit
+pub type Ending =
+  | end_mark
+  | missing_block  // its next block doesn't exist, or its last one is too short to have a link
+  | loops
+  | at_limit
 
 pub data Chain { blocks: List<Size>, ending: Ending }
 
@@ -53,11 +57,12 @@ pub spec fn are_notes_in(file: [u8], notes: NotesFile) -> Bool {
 
 spec fn is_block_in(bytes: [u8], block: Block) -> Bool {
   if bytes.size < 6 {
-    return block.next == 0xffff_ffff and block.text.is_empty() and block.leftover.is_empty()
+    return block.next is none and block.text.is_empty() and block.leftover.is_empty()
   }
 
   text_end = min(6 + little_endian(bytes[4..6]), bytes.size)
-  block.next == little_endian(bytes[0..4])
+  block.next is some(next)
+    and next == little_endian(bytes[0..4])
     and block.text == bytes[6..text_end]
     and block.leftover == padding.unpadded(bytes[text_end..])
 }
@@ -66,7 +71,7 @@ fn parse_block(bytes: [u8]) -> Block {
   claim is_block_in(bytes, result)
 
   (some(next), some(size)) = (bytes.le32(0), bytes.le16(4))
-    else return Block { next: no_block, text: [] }
+    else return Block { next: none, text: [] }
 
   text = bytes[text_offset..].first_items(size)
   Block { next, text: copy text, leftover: copy padding.strip(bytes[text_offset + text.size..]) }
@@ -80,7 +85,7 @@ pub fn follow(blocks: [Block], first: u32, limit: Size) -> Chain {
   var chain = List<Size>(), seen = Set<Size>(), link = first
   loop {
     invariant is_path(blocks, first, chain) and chain.size <= limit
-    invariant link == link_after(blocks, first, chain)
+    invariant link_after(blocks, first, chain) == some(link)
     invariant every number: Size { seen.has(number) == chain.has(number) }
     decreases limit - chain.size
 
@@ -90,17 +95,21 @@ pub fn follow(blocks: [Block], first: u32, limit: Size) -> Chain {
     if chain.size == limit { return Chain { blocks: chain, ending: :at_limit } }
     seen.add(link)
     chain.push(link)
-    link = blocks[link].next
+    link = blocks[link].next else return Chain { blocks: chain, ending: :missing_block }
   }
 }
 
 // A chain is a path that stops only when it has to, and gives the true reason.
 pub spec fn is_chain(blocks: [Block], first: u32, limit: Int, chain: Chain) -> Bool {
   path = chain.blocks
-  link = link_after(blocks, first, path)
-  is_path(blocks, first, path) and path.size <= limit and match chain.ending {
-    :end_mark => link == 0xffff_ffff
-    :missing_block => link != 0xffff_ffff and link >= blocks.size
+  if not is_path(blocks, first, path) or path.size > limit { return false }
+
+  link = link_after(blocks, first, path) else return chain.ending is :missing_block
+  if link == 0xffff_ffff { return chain.ending is :end_mark }
+
+  match chain.ending {
+    :end_mark => false
+    :missing_block => link >= blocks.size
     :loops => path.has(link)
     :at_limit => path.size == limit and link < blocks.size and not path.has(link)
   }
@@ -110,17 +119,18 @@ pub spec fn is_chain(blocks: [Block], first: u32, limit: Int, chain: Chain) -> B
 spec fn is_path(blocks: [Block], first: u32, path: [Size]) -> Bool {
   every step, number in path {
     number < blocks.size
-      and number == if step == 0 { Int(first) } else { link_from(blocks, path[step - 1]) }
+      and (if step == 0 { some(first) } else { link_from(blocks, path[step - 1]) }) is some(link)
+      and link == number
       and every earlier in 0..step { path[earlier] != number }
   }
 }
 
-spec fn link_after(blocks: [Block], first: u32, path: [Size]) -> Int {
-  if path.is_empty() { Int(first) } else { link_from(blocks, path[path.size - 1]) }
+spec fn link_after(blocks: [Block], first: u32, path: [Size]) -> u32? {
+  if path.is_empty() { first } else { link_from(blocks, path[path.size - 1]) }
 }
 
-spec fn link_from(blocks: [Block], number: Int) -> Int {
-  if 0 <= number < blocks.size { Int(blocks[number].next) } else { no_block }
+spec fn link_from(blocks: [Block], number: Int) -> u32? {
+  if 0 <= number < blocks.size { blocks[number].next } else { none }
 }
 
 // Joins bytes and not text, since a character may be split between two blocks.
@@ -169,7 +179,8 @@ spec fn holds_part(block: Block, first: Int, note: [u8], step: Int) -> Bool {
   start = step * 122
   0 <= start < note.size
     and block.text == note[start..min(start + 122, note.size)]
-    and block.next == if start + 122 < note.size { first + step + 1 } else { 0xffff_ffff }
+    and block.next is some(next)
+    and next == if start + 122 < note.size { first + step + 1 } else { 0xffff_ffff }
 }
 
 // Following a stored note's links gives just its blocks, and they give the note.
@@ -227,7 +238,7 @@ fn encode_block(block: Block) -> List<u8> {
   claim result.size == 128 and is_block_in(result, block)
 
   var bytes = List<u8>()
-  bytes.put_le32(block.next)
+  bytes.put_le32(block.next else panic("only a block that was read can lack a link"))
   bytes.put_le16(u16(block.text.size))
   bytes.extend(block.text)
   bytes.grow_to(block_size, 0)

@@ -13,7 +13,7 @@ test "a block gives its link and the text that's in use" {
 test "a file that ends inside a block keeps what's there" {
   file = notes_file(no_block, [block_bytes(5, "hello")])
   expect parse(file[..21]).blocks == [Block { next: 5, text: copy "hel".bytes }]
-  expect parse(file[..each(13..18)]).blocks == [Block { next: no_block, text: [] }]
+  expect parse(file[..each(13..18)]).blocks == [Block { next: none, text: [] }]
 }
 
 test "a size that's too large doesn't reach into the next block" {
@@ -27,6 +27,11 @@ test "what's beyond a block's size is left over, without the padding" {
   file[16] = 3
   expect parse(file).blocks
     == [Block { next: no_block, text: copy "new".bytes, leftover: copy "\0\0 of the old".bytes }]
+}
+
+test "a chain doesn't end properly at a block that has no link" {
+  expect follow([Block { next: none, text: [] }], 0, 1)
+    == Chain { blocks: [0], ending: :missing_block }
 }
 
 test "a chain says why it ended" {

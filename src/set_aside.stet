@@ -54,7 +54,10 @@ spec fn has_same_label(audit: Audit, block: Size, other: Size) -> Bool {
 }
 
 spec fn leads_to(audit: Audit, number: Size, next: Size) -> Bool {
-  audit.notes.blocks.get(number) is some(block) and block.text.size >= 122 and block.next == next
+  audit.notes.blocks.get(number) is some(block)
+    and block.text.size >= 122
+    and block.next is some(link)
+    and link == next
 }
 
 pub spec fn exports(audit: Audit, entry: Entry, block: Size) -> Bool {
@@ -86,10 +89,11 @@ fn continuation(audit: Audit, number: Size) -> Size? {
   }
 
   block = audit.notes.blocks[number]
-  if block.text.size < blocks.capacity or block.next >= audit.classes.size { return none }
-  if audit.classes[block.next] != audit.classes[number] { return none }
-  if audit.claimants[block.next] != audit.claimants[number] { return none }
-  block.next
+  next = try block.next
+  if block.text.size < blocks.capacity or next >= audit.classes.size { return none }
+  if audit.classes[next] != audit.classes[number] { return none }
+  if audit.claimants[next] != audit.claimants[number] { return none }
+  next
 }
 
 fn group(wanted: [Bool], continuations: [Size?]) -> List<Piece> {

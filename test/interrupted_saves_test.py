@@ -72,7 +72,9 @@ def model_classes(contacts, notes):
             if block >= len(blocks):
                 break
             found.add(block)
-            link = blocks[block][:4] if len(blocks[block]) >= 6 else b"\xff" * 4
+            if len(blocks[block]) < 6:
+                break
+            link = blocks[block][:4]
         return found
 
     slots = [contacts[at : at + 200] for at in range(8, len(contacts), 200)]
@@ -88,6 +90,19 @@ def model_classes(contacts, notes):
         claims = ["used" for chain in chains if block in chain] + ["free"] * (block in free)
         classes["disputed" if len(claims) > 1 else claims[0] if claims else "orphaned"].append(block)
     return classes
+
+
+def model_free_list_ending(notes):
+    link, seen = notes[8:12], set()
+    while link != b"\xff" * 4:
+        if link in seen:
+            return "loops"
+        seen.add(link)
+        block = notes[12 + 128 * int.from_bytes(link, "little") :]
+        if len(block) < 6:
+            return "missing_block"
+        link = block[:4]
+    return "end_mark"
 
 
 def check_no_byte_is_lost(notes, piece):
@@ -122,6 +137,7 @@ def check(history, seen):
 
     classes = model_classes(history.desk.contacts.getvalue(), history.desk.notes.getvalue())
     assert {name: audit[name] for name in CLASSES} == classes
+    assert audit["free_list_ending"] == model_free_list_ending(history.desk.notes.getvalue())
     assert [(row["slot"], row["name"]) for row in rows] == sorted(history.names.items())
     assert not any(name in json.dumps(files) for name in history.deleted)
 
@@ -154,11 +170,22 @@ def check(history, seen):
     assert history.interruption_rate > 0 or not is_damaged
 
 
+def check_with_cut_free_block(history, seen):
+    """Cuts the notes file near the start of a free block, where its link is."""
+    desk, rng = history.desk, history.rng
+    if free := model_classes(desk.contacts.getvalue(), desk.notes.getvalue())["free"]:
+        desk.notes.truncate(12 + 128 * rng.choice(free) + rng.randrange(8))
+        check(history, seen)
+
+
 def main(history_count):
     seen = collections.Counter()
     for seed in range(history_count):
         try:
-            check(History(random.Random(seed), interruption_rate=[0, 0.1, 0.3, 0.6][seed % 4]), seen)
+            history = History(random.Random(seed), interruption_rate=[0, 0.1, 0.3, 0.6][seed % 4])
+            check(history, seen)
+            if history.interruption_rate > 0:
+                check_with_cut_free_block(history, seen)
         except AssertionError as error:
             error.add_note(f"with seed {seed}")
             raise
@@ -166,7 +193,7 @@ def main(history_count):
     # The histories have to reach real damage, or they would show little. Their loops come from
     # freeing a note twice, so those are on the free list, and a note that enters one is disputed.
     assert set(seen) >= {None, "disputed", "cut_short", "overwritten", "free list loops"}, seen
-    assert seen["leftover"], seen
+    assert seen["leftover"] and seen["free list missing_block"], seen
 
 
 if __name__ == "__main__":
