@@ -704,3 +704,19 @@ test "a repair mends a free list that's cut" with scenarios {
       == printed(0, [summary_for_ann(1, 0, "ends properly")])
   })
 }
+
+test "a pair in the partial folder of a very long --out isn't removed" with scenarios {
+  with_sound_files(() => {
+    expect run_command(repair_command).exit_code == 0
+    left = ".partial-tree-of-z/.partial-tree-11855506456517910399-914821264/.partial-tree-123"
+    for name in ["contacts.dat", "notes.dat"] {
+      write_file("{left}/{name}", all_files()["export/{name}"])
+    }
+
+    before = all_files()
+    out = ".partial-tree-of-z/" + "x".repeat(239)
+    result = run_command("{left}/contacts.dat {left}/notes.dat --out {out}")
+    expect result.exit_code == 2 and result.stdout == ""
+    expect all_files() == before
+  })
+}
