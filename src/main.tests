@@ -720,3 +720,50 @@ test "a pair in the partial folder of a very long --out isn't removed" with scen
     expect all_files() == before
   })
 }
+
+// Returns false if the run ended before that file operation.
+fn kill_at(operation: Int, arguments: Str) -> Bool {
+  (_, kill) = sim.pause_at_file_operation(
+    operation,
+    1m,
+    () => run_command(arguments),
+    _ => main_host().kill(),
+  )
+
+  kill is not none
+}
+
+// Kills repairs later and later, until one leaves its pair behind. Returns the folder that has it.
+fn leave_a_pair(out: Str) -> Text? {
+  var operation = 1
+  while kill_at(operation, "contacts notes --out {out} --repair") {
+    if all_files().keys().first_where(path => path.ends_with("/repairs.json")) is some(path) {
+      return path.trim_suffix("/repairs.json")
+    }
+
+    operation += 5
+  }
+
+  none
+}
+
+test "whatever --out is called, a pair that a killed run left survives being given" with scenarios {
+  parent = each("desk", ".partial-tree-of-z", ".partial-tree-1-2")
+  name = each("e", "e".repeat(238), "e".repeat(239), "é".repeat(127) + "e")
+  ignores_case = each(false, true)
+  with_sound_files(() => {
+    main_host().edit_disk(disk => { disk.ignores_case = ignores_case })
+    write_file("{parent}/other", "")
+    left = leave_a_pair("{parent}/{name}") else {
+      expect run_command("contacts notes --out {parent}/{name}").exit_code == 2
+      return
+    }
+
+    before = all_files()
+    given = each("{left}/contacts.dat notes", "contacts {left}/notes.dat")
+    out = if ignores_case { "./{parent}/{name.upper_ascii()}/" } else { "{parent}/{name}" }
+    result = run_command("{given} --out {out}")
+    expect all_files() == before
+    expect result.exit_code == 2
+  })
+}
