@@ -15,7 +15,8 @@
 3. Deleted contacts stay deleted, and every other readable contact is exported once.
 4. Undamaged notes match the old reader's, character for character.
 5. No text is lost: each block that isn't free is in one exported note, or is set aside once.
-6. The two files that are read never change, and an export appears whole or not at all.
+6. The two given files are never changed or removed, wherever they are, and an export appears whole or
+   not at all.
 7. However damaged the given files, a repaired pair has only used blocks, no withheld note and no
    unreadable slot, and has every undamaged note character for character.
 8. Nothing but an earlier export is ever replaced, and only with `--replace`.
@@ -55,8 +56,8 @@
 - `--restore` is checked before the old reader is asked, so exit code 2 comes before 3.
 - A note that an earlier repair removed is an ordinary note in that pair, and counts as kept.
 - A given file that's inside `--out`'s partial folder is refused with exit code 2, since the run would
-  remove it. A killed repair can leave a pair there. So is one in any partial folder that's named by
-  a hash, as that of a very long `--out` is.
+  remove it. A killed repair can leave a pair there. So is one in a partial folder of the same name in
+  another place, or in one that's named by a hash, as earlier versions made for a very long `--out`.
 - With `--replace`, what's at `--out` is judged last. So the refusal of a given file in an earlier
   export (2) comes after the old reader's verdict (3), and a folder that isn't an earlier export gets
   4 even if a given file is in it.

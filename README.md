@@ -32,7 +32,8 @@ The sample has had two saves interrupted, so that prints:
 | orphaned | in neither |
 | disputed | in several live contacts' chains, or in one and on the free list |
 
-Without `--replace`, the `--out` folder mustn't exist yet. It gets three files, which only you can read:
+Without `--replace`, the `--out` folder mustn't exist yet. Its own name can have at most 238 bytes, and
+a longer one is refused with exit code 2. It gets three files, which only you can read:
 
 - `contacts.json` has each live contact. A damaged note is null, and `note_damage` says why:
   `disputed`, `loops`, `cut_short`, or `overwritten` if it isn't the text that was saved.

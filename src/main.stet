@@ -16,6 +16,7 @@ import ./comparison
 import ./earlier_export
 import ./entries { Entry }
 import ./old_reader { OldReader }
+import ./partial_folder
 import ./repair { Repair }
 import ./report { File }
 import ./restore { is_slot_list }
@@ -115,7 +116,8 @@ data Options {
 }
   where repair or restore.is_empty(), "--restore needs --repair",
     restore.all(list => is_slot_list(list)),
-    "--restore takes decimal numbers with single commas between them"
+    "--restore takes decimal numbers with single commas between them",
+    partial_folder.can_be_found(out.path()), "--out's own name can have at most 238 bytes"
 
 Options is cli.Cli {
   contacts as "CONTACTS", notes as "NOTES", out as "--out FOLDER", restore as "--restore SLOTS"
@@ -147,14 +149,7 @@ fn slots_to_restore(audit: Audit, lists: [Text]) -> Set<Size> {
 // A killed repair leaves a pair of files in its partial folder, which the next save to the same
 // place removes. That mustn't take a given file with it.
 fn refuse_if_in_partial_copy(file: cli.File, out: cli.File) {
-  name = out.path().name() else return
-
-  // Some files that can be read, such as pipes, have no real path.
-  path = io.real_path(file.path()) catch _ { "/{file}" }
-
-  // If --out's name is very long, the folder has a hash in its place, which may be this run's.
-  is_hashed = path.cut_text("/.partial-tree-").1 is some(rest) and not rest.starts_with("of-")
-  if is_hashed or path.contains("/.partial-tree-of-{name}/") {
+  if partial_folder.may_hold(out.path(), file.path()) {
     fail Failure {
       outcome: :bad_input,
       message: "{file} is in an unfinished export to {out}, which this run would remove",

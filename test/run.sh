@@ -49,7 +49,13 @@ for files in "$left/contacts.dat notes" "contacts link"; do
 done
 "$PROGRAM" $left/contacts.dat link --out elsewhere > /dev/null
 
-# That folder is named by a hash if --out's name is very long.
+# That folder would be named by a hash if --out's name were any longer than this.
+longest=$(printf '%0238d' 0)
+"$PROGRAM" mended/contacts.dat mended/notes.dat --out $longest > /dev/null
+code=0
+"$PROGRAM" mended/contacts.dat mended/notes.dat --out ${longest}0 2> error || code=$?
+test "$code" = 2
+grep -q 'at most 238 bytes' error
 mv .partial-tree-of-retry .partial-tree-12-34
 "$PROGRAM" .partial-tree-12-34/.partial-tree-1234567/contacts.dat notes --out long 2>&1 | grep -q 'unfinished export'
 

@@ -1,0 +1,92 @@
+// The hidden folder beside --out in which file_trees writes an export, and then removes the one
+// that it replaced. A run that's killed leaves it there, and the next one may remove it or keep it.
+//
+// It's reached by handles, since the program's limits don't allow a path to it.
+import file_details
+import io
+import system { Disk, OpenFile }
+import unix { FileInfo, Metadata }
+
+const prefix = ".partial-tree-of-"
+
+// With the prefix, that's the 255 bytes that a name can have. Beyond it, file_trees names the
+// folder by a hash that it doesn't give out, so nothing here could find it.
+const max_out_name_bytes = 238
+
+pub fn can_be_found(out: Path) -> Bool {
+  name = out.name() else return true
+  name.bytes.size <= max_out_name_bytes
+}
+
+// Whether `file` is in the partial folder, however either is spelled. It errs on the safe side, and
+// counts one of the same name in another place, and one that's named by a hash.
+pub fn may_hold(out: Path, file: Path) -> Bool {
+  name = out.name() else return false
+
+  // Some files that can be read, such as pipes, have no real path.
+  path = io.real_path(file) catch _ { "/{file}" }
+  is_in_hashed = path.cut_text("/.partial-tree-").1 is some(rest) and not rest.starts_with("of-")
+  if is_in_hashed or path.contains("/{prefix}{name}/") { return true }
+
+  // Names don't settle it on a disk that ignores case. A hard link elsewhere outlasts the folder.
+  is_in_any = path.lower_ascii().contains("/{prefix}")
+  {
+    given = file_details.metadata(file, true) else return false
+    (given.links <= 1 or is_in_any)
+      and files_in(out).any(found => found.device == given.device and found.inode == given.inode)
+  } catch _ {
+    is_in_any
+  }
+}
+
+// Everything in it but folders, at any depth.
+fn files_in(out: Path) -> List<Metadata> {
+  top = open(out, :read) else return []
+  var files = List<Metadata>(), pending: List<List<u8>> = [[]]
+  while pending.pop() is some(below) {
+    folder = open_folder(top.below(below)) else continue
+    for entry in list(folder) {
+      details = look_at(folder.entry(entry.name)) else continue
+      if details.kind is not :folder {
+        files.push(details)
+      } else if below.is_empty() {
+        pending.push(entry.name)
+      } else {
+        pending.push(concat([below, "/", entry.name]))
+      }
+    }
+  }
+
+  files
+}
+
+fn open(out: Path, mode: system.OpenMode) -> OpenFile? {
+  name = try out.name()
+  match FileInfo.open_parent(out, mode) {
+    :ok(parent) => open_folder(parent.entry(concat([prefix, name.bytes])))
+    :failed(reason) => fail reason
+  }
+}
+
+fn open_folder(at: system.At) -> OpenFile? {
+  match Disk.open(at, :read, :private) {
+    :ok(folder) => folder
+    :failed(:missing) => none
+    :failed(reason) => fail reason
+  }
+}
+
+fn look_at(at: system.At) -> Metadata? {
+  match FileInfo.stat(at, false) {
+    :ok(details) => details
+    :failed(:missing) => none
+    :failed(reason) => fail reason
+  }
+}
+
+fn list(folder: OpenFile) -> List<unix.Entry> {
+  match FileInfo.read_folder(folder) {
+    :ok(entries) => entries
+    :failed(reason) => fail reason
+  }
+}
