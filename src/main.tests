@@ -767,3 +767,45 @@ test "whatever --out is called, a pair that a killed run left survives being giv
     expect result.exit_code == 2
   })
 }
+
+const desk_command = "contacts notes --out desk/export"
+const partial = "desk/.partial-tree-of-export"
+const warning = "contact-notes: {partial} was left behind, and may hold private notes\n"
+
+fn files_below(folder: Str) -> List<Text> {
+  all_files().keys().filter(path => path.starts_with("{folder}/"))
+}
+
+fn write_earlier_export() {
+  for name in usual_files { write_file("desk/export/{name}", "earlier") }
+}
+
+test "every run warns of notes that stay in a partial folder that others can read" with scenarios {
+  with_files(ann_and_bob, notes_with_freed_blocks(3), () => {
+    write_file(".partial-tree-of-export/.partial-tree-123/contacts.json", "Private.")
+    warned = CommandResult {
+      ..printed(1, [summary_for_ann(1, 3, leads_nowhere)]),
+      stderr: "contact-notes: .partial-tree-of-export was left behind, and may hold private notes\n",
+    }
+
+    expect run_command(command) == warned
+    expect run_command(replace_command) == warned
+  })
+}
+
+test "a run warns of notes that stay after an export was put back by hand" with scenarios {
+  with_sound_files(() => {
+    write_earlier_export()
+    main_host().edit_disk(disk => { disk.supports_swaps = false })
+    var operation = 1
+    while not files_below("desk/export").is_empty() {
+      expect kill_at(operation, "{desk_command} --replace")
+      operation += 1
+    }
+
+    write_earlier_export()
+    result = run_command("{desk_command} --replace")
+    expect result.exit_code == 0 and not files_below(partial).is_empty()
+    expect result.stderr == warning
+  })
+}
