@@ -1,4 +1,5 @@
 // These tests run the real main, and the real old reader, on a simulated machine.
+import file_details
 import server/scenarios {
   CommandResult, check_all_or_nothing, check_concurrent, read_file, read_file_bytes, run_command,
   start_command, main_host, write_file,
@@ -807,5 +808,58 @@ test "a run warns of notes that stay after an export was put back by hand" with 
     result = run_command("{desk_command} --replace")
     expect result.exit_code == 0 and not files_below(partial).is_empty()
     expect result.stderr == warning
+  })
+}
+
+fn expect_warning_only_of_files_left(result: CommandResult) {
+  expect result.stderr == if files_below(partial).is_empty() { "" } else { warning }
+}
+
+type Meddling = nothing | opened_up | copied | put_back
+
+fn meddle(how: Meddling) {
+  if files_below(partial).is_empty() { return }
+
+  match how {
+    :nothing => {}
+    :opened_up =>
+      main_host().run_function(() => { file_details.chmod("desk/.partial-tree-of-export", 0o755) })
+    :copied => {
+      files = all_files()
+      main_host().run_function(() => io.rename("desk", "original"))
+      for path, contents in files { write_file(path, contents) }
+    }
+    :put_back => write_earlier_export()
+  }
+}
+
+test "whatever follows a kill, the next export warns exactly if files are left" with scenarios {
+  supports_swaps = each(true, false)
+  how = each(Meddling.all)
+  operation = each(1..=200)
+  with_sound_files(() => {
+    write_earlier_export()
+    main_host().edit_disk(disk => { disk.supports_swaps = supports_swaps })
+    was_killed = kill_at(operation, "{desk_command} --replace")
+    if operation == 200 { expect not was_killed }  // So no operation was left out.
+    meddle(how)
+    result = run_command("{desk_command} --replace")
+    expect result.exit_code == 0
+    expect_warning_only_of_files_left(result)
+  })
+}
+
+test "whichever call fails, a run that saves its export warns of files left" with scenarios {
+  call = each(0..=300)
+  with_sound_files(() => {
+    write_earlier_export()
+    main_host().edit_disk(disk => { disk.failing_calls = [call] })
+    result = run_command("{desk_command} --replace")
+    if call == 300 {
+      expect main_host().edit_disk(disk => not disk.failing_calls.is_empty())
+    }
+
+    is_saved = read_file("desk/export/audit.json") != "earlier"
+    if is_saved and not files_below(partial).is_empty() { expect result.stderr.contains(warning) }
   })
 }
