@@ -23,6 +23,7 @@
 9. A run that doesn't save its export leaves the earlier one as it was. The folder never has a mix of
    two runs' files.
 10. The free list is said to end properly only if the notes file really has its end mark.
+11. A run that saves its export never silently leaves another copy of the notes in its partial folder.
 
 ## Other rules
 
@@ -58,6 +59,9 @@
 - A given file that's inside `--out`'s partial folder is refused with exit code 2, since the run would
   remove it. A killed repair can leave a pair there. So is one in a partial folder of the same name in
   another place, or in one that's named by a hash, as earlier versions made for a very long `--out`.
+- The warning about the partial folder is for anything in it but folders, even an empty file or a link.
+  It's also given if that folder can't be examined, if the summary is then lost, and before a
+  failure that says the save "may or may not have been done". Other failures don't give it.
 - With `--replace`, what's at `--out` is judged last. So the refusal of a given file in an earlier
   export (2) comes after the old reader's verdict (3), and a folder that isn't an earlier export gets
   4 even if a given file is in it.

@@ -56,8 +56,18 @@ Exit code 0 doesn't vouch for a contact's details, which have no checksum. An up
 partway may leave a plausible mix of old and new, such as half of each phone number.
 
 The export is written in a private folder beside `--out`, `.partial-tree-of-NAME`, and then moved. A
-run that's killed may leave part of it there, until the next run with the same `--out` removes it.
+run that's killed may leave files there, which the next run with the same `--out` usually removes.
 So a run refuses, with exit code 2, to be given a file that's in there.
+
+They stay if that folder has been copied or opened up to others, if an export was put back by hand
+while `--out` was missing, or if the disk fails to remove them. Every run that saves its export then
+says so on standard error, with its usual summary and exit code:
+
+    contact-notes: d/.partial-tree-of-export was left behind, and may hold private notes
+
+**Remove that folder by hand when you see this line,** once no run is saving to that `--out`, and you've
+copied out anything that you still need. Don't remove it while `--out` is missing, since it may then
+have the only copy of the earlier export.
 
 It works in memory. 50,000 contacts with 30 MB of notes take a second or two, and 280 MB.
 With `--repair` they take about twice as long, and 360 MB.
@@ -107,8 +117,9 @@ With `--replace`, you can use one folder every time, with or without `--repair` 
 new export takes the earlier one's place once it's complete, and has just the files that a new folder
 would. It's as private, even if you had opened up the earlier one.
 
-**No copy of the earlier export is kept.** Its `set-aside.json` and any repaired pair are gone, so
-first copy out what you still need. A run that's given a file in there is refused with exit code 2.
+**No copy of the earlier export is kept,** unless the run warns of one. Its `set-aside.json` and any
+repaired pair are gone, so first copy out what you still need. A run that's given a file in there is
+refused with exit code 2.
 
 An *earlier export* is a folder that has the three usual files, may have any of a repair's three, and
 has nothing else. All must be ordinary files, but their contents aren't checked. Anything else at
@@ -117,8 +128,8 @@ has nothing else. All must be ordinary files, but their contents aren't checked.
 - Don't save into the folder during a run. It's checked once the new files are written, but a file
   that's added after that, while they're being synced, is removed with the earlier export.
 - If a run is killed or the disk fails just after the swap, the folder has the whole new export, and
-  the earlier one may stay in the partial folder until the next run. A message that ends "it may or
-  may not have been done" means that the folder has one or the other.
+  the earlier one may stay in the partial folder, as above. A message that ends "it may or may not
+  have been done" means that the folder has one or the other.
 - On a disk that can't swap two folders, such as NFS, SMB or exFAT, `--out` is missing for a moment.
   If a run is killed then, the next one puts the earlier export back first.
 - An earlier export is left as it was, with exit code 4, if it's another user's, is read-only, is

@@ -228,6 +228,13 @@ fn not_saved(options: Options, reason: Str) -> Failure {
   Failure { outcome: :output_lost, message: "can't create {options.out}: {reason}" }
 }
 
+fn warn_of_files_left(out: Path) {
+  if partial_folder.may_have_files(out) {
+    folder = system.unquoted_line(partial_folder.shown(out))
+    Log.line("contact-notes: {folder} was left behind, and may hold private notes")
+  }
+}
+
 fn save(options: Options, files: [File]) {
   claim before file_trees.save_tree_with(path, _, _) { path == options.out.path() }
 
@@ -250,9 +257,15 @@ fn save(options: Options, files: [File]) {
     fail match e {
       Failure(refusal) => refusal
       io.Error(reason) => not_saved(options, "{reason}")
-      error.Error(reason) => not_saved(options, "{reason}")
+      error.Error(reason) => {
+        // The export may be in place, with the earlier one in the partial folder.
+        if not reason.had_no_effect() { warn_of_files_left(options.out.path()) }
+        not_saved(options, "{reason}")
+      }
     }
   }
+
+  warn_of_files_left(options.out.path())
 }
 
 fn run(options: Options) -> Outcome {
@@ -265,6 +278,11 @@ fn run(options: Options) -> Outcome {
   claim before report.has_damage(audit, all_entries) {
     entries.are_entries_of(audit, all_entries)
       and any save(_, export) returned _ { starts_with_files_of(audit, all_entries, export) }
+  }
+
+  // **A save is followed by a warning, unless a look at its partial folder then finds no file.**
+  claim after file_trees.save_tree_with(path, _, _) returned _ {
+    partial_folder.may_have_files(path) returned false or Log.line called
   }
 
   contacts_file = read(options.contacts)

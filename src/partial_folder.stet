@@ -18,6 +18,24 @@ pub fn can_be_found(out: Path) -> Bool {
   name.bytes.size <= max_out_name_bytes
 }
 
+// Its path, spelled as `out` is.
+pub fn shown(out: Path) -> Text {
+  path = out.display()
+  match path.trim_end_chars("/").cut_last('/') {
+    (parent, some(name)) => "{parent}/{prefix}{name}"
+    (name, none) => "{prefix}{name}"
+  }
+}
+
+// It's true if the folder can't be examined.
+pub fn may_have_files(out: Path) -> Bool {
+  claim if not result {
+    any files_in(examined) returned files { examined == out and files.is_empty() }
+  }
+
+  (not files_in(out).is_empty()) catch _ { true }
+}
+
 // Whether `file` is in the partial folder, however either is spelled. It errs on the safe side, and
 // counts one of the same name in another place, and one that's named by a hash.
 pub fn may_hold(out: Path, file: Path) -> Bool {

@@ -32,3 +32,32 @@ test "a failing disk doesn't hide a file that's in the partial folder" {
   Fs.failing_calls = [each(0..30)]
   expect may_hold("desk/OUT", left)
 }
+
+test "the folder is named as --out is spelled" {
+  expect shown("out") == ".partial-tree-of-out"
+  expect shown("../desk/out//") == "../desk/.partial-tree-of-out"
+  expect shown("/out") == "/.partial-tree-of-out"
+}
+
+test "folders alone don't count, but any other entry does, however deep" {
+  io.make_folders("desk")
+  expect not may_have_files("desk/out")
+  io.make_folders("desk/.partial-tree-of-out/a/b")
+  io.make_folders("desk/.partial-tree-of-out/c")
+  io.make_folders("desk/.partial-tree-of-other")
+  io.save("desk/.partial-tree-of-other/notes.dat", "")
+  expect not may_have_files("desk/out")
+
+  name = each("a/b/.hidden", "c/notes.dat", ".partial-tree-lock")
+  folder: Path = "desk/.partial-tree-of-out"
+  path = folder.inside(name) else panic("it's below")
+  if each(false, true) { io.save(path, "") } else { file_details.make_symlink("nowhere", path) }
+  expect may_have_files("desk/out")
+}
+
+test "a folder that can't be examined may have files" {
+  Fs.files["{left}"] = []
+  file_details.chmod("desk/.partial-tree-of-out/.partial-tree-7", each(0o700, 0o400, 0))
+  Fs.failing_calls = [each(0..20)]
+  expect may_have_files("desk/out")
+}

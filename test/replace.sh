@@ -53,3 +53,18 @@ done
 # A pipe or a hard link isn't removed with it.
 cat desk/export/contacts.dat | exits 0 /dev/stdin hard --out desk/export --replace
 test -s hard
+
+# What a killed run left is kept once it's been opened up, and every export then says so in one line.
+long=$(printf '%0238d' 0)
+for parent in desk "$PWD/$long/$long/$long/$long/$long"; do
+  for name in export "$long"; do
+    partial=$parent/.partial-tree-of-$name
+    mkdir -p "$partial/.partial-tree-123"
+    cp fresh/* "$partial/.partial-tree-123"
+    exits 1 contacts notes --out "$parent/$name/" --replace
+    echo "contact-notes: $partial was left behind, and may hold private notes" | diff - error
+    rm "$partial"/.partial-tree-123/*
+    exits 1 contacts notes --out "$parent/$name" --replace
+    test ! -s error
+  done
+done
