@@ -25,6 +25,15 @@ test "$(ls -ld fresh desk/export | grep -c '^drwx------')" = 2
 test "$(ls -l desk/export | grep -c '^-rw-------')" = 3
 test "$(ls -A desk)" = export
 
+# That holds where a default access list allows everyone everything, and so overrides the umask.
+mkdir team
+python3 -c 'import os; os.setxattr("team", "system.posix_acl_default",
+  bytes.fromhex("02000000 01000700ffffffff 04000700ffffffff 20000700ffffffff"))'
+exits 1 contacts notes --out team/export
+chmod 777 team/export
+exits 1 contacts notes --out team/export --replace
+ls -ld team/export | grep -q '^drwx------' || { ls -ld team/export; exit 1; }
+
 # Anything else is refused, and left as it was.
 mkdir desk/empty desk/linked
 ln -s ../export/contacts.json ../export/set-aside.json ../export/audit.json desk/linked
