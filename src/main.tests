@@ -863,3 +863,16 @@ test "whichever call fails, a run that saves its export warns of files left" wit
     if is_saved and not files_below(partial).is_empty() { expect result.stderr.contains(warning) }
   })
 }
+
+test "an export isn't replaced on a disk where the new one can't be private" with scenarios {
+  with_sound_files(() => {
+    main_host().edit_disk(disk => { disk.fixed_mode = 0o755 })
+    write_file("desk/other", "")
+    expect run_command("{desk_command} --replace --repair").exit_code == 0  // Nothing is replaced.
+    before = all_files()
+    result = run_command("{desk_command} --replace")
+    expect result.exit_code == 4 and result.stdout == ""
+    expect result.stderr.contains("can't make the new desk/export private, so it wasn't replaced")
+    expect all_files() == before
+  })
+}
