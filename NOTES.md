@@ -67,4 +67,7 @@
   4 even if a given file is in it.
 - A given file is in an earlier export even if it's named through a symbolic link. A hard link
   elsewhere isn't, since it outlasts the replacement.
-- A replaced folder is private even if the earlier one had been opened to other users.
+- A replaced folder is private even if the earlier one had been opened to other users. It keeps a
+  set-group-ID bit that it inherits, as a new one does.
+- On a disk that ignores modes and shows folders as open to others, an earlier export is never replaced.
+  A new one is still saved there, with or without `--replace`, and with a warning that it isn't private.

@@ -115,7 +115,9 @@ restored note. To get it there, export the repaired pair.
 
 With `--replace`, you can use one folder every time, with or without `--repair` and `--restore`. The
 new export takes the earlier one's place once it's complete, and has just the files that a new folder
-would. It's as private, even if you had opened up the earlier one.
+would. It's as private (mode 700), even if you had opened up the earlier one, and whatever default
+access list the folder above has. Where that can't be done, as on most exFAT and many SMB disks, the
+run exits with 4 and leaves the earlier export as it was.
 
 **No copy of the earlier export is kept,** unless the run warns of one. Its `set-aside.json` and any
 repaired pair are gone, so first copy out what you still need. A run that's given a file in there is

@@ -9,7 +9,7 @@ import glue
 import io
 import system
 import tasks
-import unix { ProcessControl }
+import unix { FileControl, ProcessControl }
 import ./audit { Audit }
 import ./blocks
 import ./comparison
@@ -103,7 +103,11 @@ claim never uses files except [
   files.read,
   file_trees.save_tree_with,
   file_trees.TreeWriter.add_file,
+  FileControl.chmod_in,
 ]
+
+// A change of mode never opens anything to other users.
+claim before FileControl.chmod_in(_, _, mode) { mode & 0o077 == 0 }
 
 // Audits a contacts file and its notes file, and exports the contacts.
 data Options {
@@ -188,7 +192,8 @@ fn not_an_export(folder: cli.File) -> Failure {
   }
 }
 
-fn check_replaceable(options: Options) {
+// Returns whether there's an earlier export.
+fn check_replaceable(options: Options) -> Bool {
   // **It passes only a free name, or an earlier export that has neither given file.**
   claim if succeeds {
     out = options.out.path()
@@ -199,11 +204,12 @@ fn check_replaceable(options: Options) {
   }
 
   match earlier_export.look_at(options.out.path()) {
-    :nothing => {}
+    :nothing => false
     :something_else => fail not_an_export(options.out)
     :export => {
       refuse_if_in_export(options.contacts, options.out)
       refuse_if_in_export(options.notes, options.out)
+      true
     }
   }
 }
@@ -215,6 +221,16 @@ fn refuse_if_in_export(file: cli.File, out: cli.File) {
     fail Failure {
       outcome: :bad_input,
       message: "{file} is in the earlier export to {out}, which this run would remove",
+    }
+  }
+}
+
+fn make_private(out: cli.File) {
+  is_private = partial_folder.make_export_private(out.path()) catch _ { false }
+  if not is_private {
+    fail Failure {
+      outcome: :output_lost,
+      message: "can't make the new {out} private, so it wasn't replaced",
     }
   }
 }
@@ -238,7 +254,8 @@ fn warn_of_files_left(out: Path) {
 fn save(options: Options, files: [File]) {
   claim before file_trees.save_tree_with(path, _, _) { path == options.out.path() }
 
-  // The new folder gets the permissions of the one that it replaces, less the umask.
+  // The new folder gets the permissions of the one that it replaces, less the umask. But a default
+  // access list overrides the umask, so `make_private` has the last word.
   if options.replace { _ = ProcessControl.umask(0o077) }
   tree_options = system.TreeOptions {
     max_total_bytes: Size.largest(),
@@ -248,11 +265,16 @@ fn save(options: Options, files: [File]) {
   file_trees.save_tree_with(options.out.path(), tree_options, tree => {
     // Nothing is put in place unless this succeeds.
     claim if succeeds and options.replace { check_replaceable(options) returned _ }
+    claim if succeeds {
+      after earlier_export.look_at(_) returned :export {
+        partial_folder.make_export_private(options.out.path()) returned true
+      }
+    }
 
     for (name, contents) in files { tree.add_file(name, add => add(contents)) }
 
     // Other runs are locked out here, and it's the last chance to notice a file that someone added.
-    if options.replace { check_replaceable(options) }
+    if options.replace and check_replaceable(options) { make_private(options.out) }
   }) catch e {
     fail match e {
       Failure(refusal) => refusal

@@ -5,7 +5,7 @@
 import file_details
 import io
 import system { Disk, OpenFile }
-import unix { FileInfo, Metadata }
+import unix { FileControl, FileInfo, Metadata }
 
 const prefix = ".partial-tree-of-"
 
@@ -57,6 +57,32 @@ pub fn may_hold(out: Path, file: Path) -> Bool {
   }
 }
 
+// Closes the export that this run is writing to other users, and returns whether that worked.
+pub fn make_export_private(out: Path) -> Bool {
+  // **It goes by the mode that the disk reports,** since some disks accept a change and ignore it.
+  claim if succeeds and result {
+    last FileInfo.stat(_, _) returned answer
+      and answer is :ok(details)
+      and details.mode & 0o077 == 0
+  }
+
+  name = name_for(out) else return false
+  var folder = open(out, :manage) else return false
+
+  // If an earlier run's partial folder was kept, this run's is inside it, with the same name.
+  while open_folder(folder.entry(name)) is some(inner) { folder = inner }
+
+  [export] = list(folder).filter(entry => look_at(folder.entry(entry.name))?.kind is some(:folder))
+    else return false
+
+  details = look_at(folder.entry(export.name)) else return false
+  if details.mode & 0o077 == 0 { return true }
+
+  // A new folder may inherit the set-group-ID bit, so that stays.
+  :done = FileControl.chmod_in(folder, export.name, details.mode & 0o7700) else return false
+  look_at(folder.entry(export.name)) is some(changed) and changed.mode & 0o077 == 0
+}
+
 // Everything in it but folders, at any depth.
 fn files_in(out: Path) -> List<Metadata> {
   top = open(out, :read) else return []
@@ -78,10 +104,12 @@ fn files_in(out: Path) -> List<Metadata> {
   files
 }
 
+fn name_for(out: Path) -> List<u8>? { out.name().map(name => concat([prefix, name.bytes])) }
+
 fn open(out: Path, mode: system.OpenMode) -> OpenFile? {
-  name = try out.name()
+  name = try name_for(out)
   match FileInfo.open_parent(out, mode) {
-    :ok(parent) => open_folder(parent.entry(concat([prefix, name.bytes])))
+    :ok(parent) => open_folder(parent.entry(name))
     :failed(reason) => fail reason
   }
 }

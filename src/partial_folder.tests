@@ -1,6 +1,8 @@
+import file_trees
 import system { FakeDisk }
+import unix { FakeProcess }
 
-with Fs, Disk, FileInfo, FileControl = FakeDisk.new()
+with Fs, Disk, FileInfo, FileControl = FakeDisk.new(), Process = FakeProcess.new()
 
 const left: Path = "desk/.partial-tree-of-out/.partial-tree-7/notes.dat"
 
@@ -60,4 +62,38 @@ test "a folder that can't be examined may have files" {
   file_details.chmod("desk/.partial-tree-of-out/.partial-tree-7", each(0o700, 0o400, 0))
   Fs.failing_calls = [each(0..20)]
   expect may_have_files("desk/out")
+}
+
+fn mode_of(path: Path) -> Int? {
+  file_details.metadata(path, false).map(details => details.mode)
+}
+
+// Starts a replacement of a folder that's open to all, and calls `before_swap` once it's written.
+fn replace_open_folder<E>(before_swap: fn() fails E) {
+  Fs.default_umask = 0
+  file_details.make_folder("out", 0o777)
+  options = system.TreeOptions { max_total_bytes: 9, replace_target: true }
+  file_trees.save_tree_with("out", options, tree => {
+    tree.add_file("audit.json", add => add("new"))
+    before_swap()
+  })
+}
+
+test "only the new export's mode is changed, even inside a partial folder that's kept" {
+  kept = each(".partial-tree-of-out/a", ".partial-tree-of-out/.partial-tree-of-out/a")
+  Fs.files["{kept}/notes.dat"] = []
+  here: Path = "."
+  kept_path = here.inside(kept) else panic("it's below")
+  before = mode_of(kept_path)
+  replace_open_folder(() => { expect make_export_private("out") })
+  expect mode_of("out") == 0o700 and mode_of(kept_path) == before
+}
+
+test "a mode that can't be changed isn't called private" {
+  replace_open_folder(() => {
+    FileControl.chmod_in.answer_next(each(:done, :failed(:denied)))
+    expect not make_export_private("out")
+  })
+
+  expect mode_of("out") == 0o777
 }
