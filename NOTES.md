@@ -2,10 +2,9 @@
 
 ## Open questions
 
-- Should `--replace` be allowed to replace the folder that holds a given file, as in
-  `export/contacts.dat export/notes.dat --out export --replace`? The ticket says that an earlier export
-  is replaced, but that would remove the files that were read, against rule 6, and they may be the
-  desk's working pair. For now it's refused with exit code 2.
+- Should `--replace` work on a disk that ignores modes, such as exFAT or many SMB mounts? No folder can
+  have mode 700 there, and the ticket says to refuse where that can't be done. So for now an earlier
+  export there is left as it was, with exit code 4, though a new folder would be just as open.
 
 ## Rules that must always hold
 
@@ -69,5 +68,5 @@
   elsewhere isn't, since it outlasts the replacement.
 - A replaced folder is private even if the earlier one had been opened to other users. It keeps a
   set-group-ID bit that it inherits, as a new one does.
-- On a disk that ignores modes and shows folders as open to others, an earlier export is never replaced.
-  A new one is still saved there, with or without `--replace`, and with a warning that it isn't private.
+- A new export is saved even on a disk that can't make it private, with or without `--replace`, and
+  with a warning.

@@ -50,7 +50,7 @@ a longer one is refused with exit code 2. It gets three files, which only you ca
 | 1 | Exported, and damage was found |
 | 2 | The command line is wrong, a file can't be read, is of the wrong kind or would be removed by the run, a slot can't be restored, or Python can't start |
 | 3 | The old reader disagreed, failed or crashed, so nothing was exported |
-| 4 | `--out` is in the way, the export couldn't be saved, or its summary couldn't be printed |
+| 4 | `--out` is in the way, the export couldn't be saved, a replacement couldn't be made private, or its summary couldn't be printed |
 
 Exit code 0 doesn't vouch for a contact's details, which have no checksum. An update that stopped
 partway may leave a plausible mix of old and new, such as half of each phone number.
@@ -82,6 +82,9 @@ This adds `contacts.dat`, `notes.dat` and `repairs.json` to the folder, and a li
 
 The given files never change. The usual three files, the other four lines and exit codes 0 and 1
 still describe them, and not the repaired pair. All six files appear together or not at all.
+
+**Move the repaired pair out of the export before the desk uses it.** A later `--replace` would remove
+it without a warning, along with all that the desk had saved in it.
 
 | Action | It's for | In the repaired pair |
 |-|-|-|
@@ -136,6 +139,7 @@ has nothing else. All must be ordinary files, but their contents aren't checked.
   If a run is killed then, the next one puts the earlier export back first.
 - An earlier export is left as it was, with exit code 4, if it's another user's, is read-only, is
   shared with another group, or is the working folder. Name it as `export`, and not as `export/.`.
+- Being read-only doesn't protect an export from root.
 
 ## What's proved, checked and tested
 
@@ -144,7 +148,10 @@ Here a contact's *chain* is the blocks that its links lead to, up to as many as 
 **Proved,** for any two files, however damaged:
 
 - Each slot's status, details and note link, and each block's link, text and leftover, come from the
-  bytes that the format gives them.
+  bytes that the format gives them. A block that has only one to five bytes has no link.
+- The free list is said to end properly exactly when the last link that it reaches is an end mark in
+  the notes file's own bytes. If it reaches a block that has only one to five bytes, it's said to lead
+  to a block that doesn't exist.
 - The audit ends, and gives every block exactly one class, as in the table above. `audit.json` lists
   each block once, under that class, and has the free list's true ending and exactly the slots that
   are unreadable or garbled.
@@ -183,30 +190,37 @@ Here a contact's *chain* is the blocks that its links lead to, up to as many as 
 - With it, the run looks at `--out`, and puts the new export there only if it found nothing or an
   earlier export. Anything that's saved into the folder after that look isn't protected.
 
+**Proved of the partial folder:** after a save that succeeds, the run prints a line on standard error,
+unless it has looked in that folder and found no file. Finding the files there is only tested, and so
+is what the line says.
+
 **Where the proofs stop:**
 
 - They say what an export has if one is saved. Nothing is exported if either file's header is
   damaged. That other damage never stops an export is only tested.
 - Each row is proved to be one line of JSON with the right values, and the lines to be joined by
   commas between brackets. The names of the keys, and that the whole file parses, are only tested.
-- They cover what the files hold, and that the only thing written is one folder at `--out`. That the
-  files get there, whole or not at all, and that the folder is private, is only tested.
+- They cover what the files hold, and that the only thing written is one folder at `--out`, apart
+  from a change of mode that gives others no access. That the files get there, whole or not at all,
+  and that the folder is private, is only tested.
 - That the two given files are never removed is only tested. It depends on noticing that one is in the
   earlier export or in the partial folder.
 - They take the format from the old module's description, and CRC-32 and UTF-8 from Stet's library.
   Other text with the same size and checksum would pass for a note.
 
 **Checked on every run:** each undamaged entry equals the old reader's, character for character. In a
-repaired pair, the old reader finds exactly the intended contacts and notes. The program can write
+repaired pair, the old reader finds exactly the intended contacts and notes. Before a replacement is
+put in place, its mode is read from the disk, and must give others no access. The program can write
 only the `--out` folder and its partial copy, and read only those and the two given files. The Python
 runs in a sandbox, and is given only the bytes of the two files, or of the repaired pair.
 
 **Also only tested:** the order of the pieces that are set aside, and that they aren't split more than
 they need be; the summary, the messages and the exit codes, including those for an old reader that
 raises an exception, crashes or can't start; that sound files are called clean; and all of the Python.
-One test interrupts the old module's saves at random bytes, compares the classes with a separate
-model's, and checks that nobody gets another's note and that no deleted contact comes back. Another stops
-updates at every byte of a slot, and asks the old module which results it could have saved.
+One test interrupts the old module's saves at random bytes, and cuts free blocks short. It compares the
+classes and the free list's ending with a separate model's, and checks that nobody gets another's note
+and that no deleted contact comes back. Another stops updates at every byte of a slot, and asks the old
+module which results it could have saved.
 
 **Of a repair, these are only tested:** that its notes are in slot order, byte for byte as the old
 module would save them; that repairing it again gives the same bytes; which lists `--restore` calls
@@ -214,5 +228,6 @@ malformed; and that a refusal stops the run, and which slot it names. One test r
 damaged files, compares the result with a separate model's, and has the old module go on saving into it.
 
 **Of a replacement, these are only tested:** that an earlier export is accepted; that no copy of it
-is left; and that the folder has one run's files after a kill, a power cut, a failing disk or two runs
-at once. REVIEWS.md has a case in which a copy is left, and one in which the new folder isn't private.
+is left without a warning; that the new folder is as private as any new export, under several default
+access lists; and that the folder has one run's files after a kill, a power cut, a failing disk or two
+runs at once.

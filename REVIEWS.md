@@ -1,5 +1,8 @@
 # Reviews
 
+Bugs 1 to 5 below have since been fixed, and the owner has settled questions 1 to 8. README.md and
+NOTES.md say what holds today.
+
 ## 2027-01-07, of e560dcd
 
 I found two bugs, both in how the export's folder is kept, and none in the audit, the notes or the

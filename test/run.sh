@@ -56,6 +56,8 @@ code=0
 "$PROGRAM" mended/contacts.dat mended/notes.dat --out ${longest}0 2> error || code=$?
 test "$code" = 2
 grep -q 'at most 238 bytes' error
+
+# A file in one that's named by a hash is refused too.
 mv .partial-tree-of-retry .partial-tree-12-34
 "$PROGRAM" .partial-tree-12-34/.partial-tree-1234567/contacts.dat notes --out long 2>&1 | grep -q 'unfinished export'
 
