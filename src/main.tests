@@ -459,7 +459,6 @@ fn refused_as_no_export(name: Str) -> CommandResult {
 }
 
 test "one folder can be used for run after run" with scenarios {
-  anns_note = "Prefers mornings. Ref 81"
   debt = "Owes us for March. " + "Call again about the invoice. ".repeat(9) + "Ref 116"
   contacts = contacts_file([
     slot_bytes('L', concat([padded("Ann Weber", 50), "Weber AG"]), 0, anns_note),
@@ -874,5 +873,137 @@ test "an export isn't replaced on a disk where the new one can't be private" wit
     expect result.exit_code == 4 and result.stdout == ""
     expect result.stderr.contains("can't make the new desk/export private, so it wasn't replaced")
     expect all_files() == before
+  })
+}
+
+const anns_note = "Prefers mornings. Ref 81"
+const catalog_note = "Asked about the spring catalog. ".repeat(8) + "Ref 12"
+
+// Only Ann's note is undamaged. Eve and Flo share theirs, and the rest have one kind of damage
+// each.
+fn with_every_damage(scene: fn()) {
+  contacts = contacts_file([
+    slot_bytes('L', concat([padded("Ann Weber", 50), "Weber AG"]), 0, anns_note),
+    slot_bytes('L', "Bob Reyes", 1, catalog_note),
+    slot_bytes('L', "Cy Tanaka", 3, "Wants 40 drills. Ref 12"),
+    slot_bytes('L', "Dee Okafor", 4, "Owes 4,000 for March. Ref 116"),
+    slot_bytes('L', "Eve Lind", 5, "Call back in week 146."),
+    slot_bytes('L', "Flo Marsh", 5, "Call back in week 146."),
+  ])
+
+  var shortened = block_bytes(99, "Owes 4,000 for March")
+  shortened[4] = 4
+  notes = notes_file(99, [
+    block_bytes(99, anns_note),
+    block_bytes(2, catalog_note[..122]),
+    block_bytes(1, catalog_note[122..244]),
+    block_bytes(99, "Wants 90 drills. Ref 12"),
+    shortened,
+    block_bytes(99, "Call back in week 146."),
+  ])
+
+  with_files(contacts, notes, scene)
+}
+
+const restore_both_command = "{repair_command} --restore 005 --restore 4"
+
+test "each withheld note names its damage, even one that's restored" with scenarios {
+  with_every_damage(() => {
+    expect run_command(restore_both_command) == printed(1, [
+      "Contacts:  6 exported, 0 deleted, 0 unreadable",
+      "Notes:     1 match the old reader's, 5 withheld",
+      "Blocks:    5 used, 0 free, 0 orphaned, 1 disputed",
+      "Free list: leads to a block that doesn't exist",
+      "Repair:    1 kept, 2 restored, 3 removed (0 restorable), 0 cleared",
+    ])
+
+    rows = read_file("export/contacts.json") else panic("it was exported")
+    for at, damage in ["loops", "overwritten", "cut_short", "disputed", "disputed"] {
+      row = rows.lines()[at + 2]
+      expect row.starts_with("\{\"slot\":{at + 1},")
+      expect row.contains(`"note":null,"note_damage":"` + damage + `"`)
+    }
+
+    expect read_file("export/set-aside.json") is some(pieces)
+      and pieces.contains(`"blocks":[4],"text":"Owes","leftover":" 4,000 for March"}`)
+  })
+}
+
+// The run prints just that message, and leaves every file as it was.
+fn expect_refusal(arguments: Str, exit_code: u8, message: Str) {
+  before = all_files()
+  expect run_command(arguments) == CommandResult { exit_code, stderr: "contact-notes: {message}\n" }
+  expect all_files() == before
+}
+
+test "a replacement with bad input leaves an earlier repair as it was" with scenarios {
+  (arguments, message) = each(
+    (
+      "contacts export/notes.dat",
+      "export/notes.dat is in the earlier export to export, which this run would remove",
+    ),
+    (
+      "contacts notes --repair --restore 4,0099999999999999999999",
+      "slot 99999999999999999999 can't be restored",
+    ),
+    ("notes contacts", "notes isn't a contacts file"),
+  )
+
+  with_every_damage(() => {
+    expect run_command(restore_both_command).exit_code == 1
+    expect_refusal("{arguments} --out export --replace", 2, message)
+  })
+}
+
+test "--out's own name can have 238 bytes" with scenarios {
+  with_every_damage(() => {
+    expect run_command(restore_both_command).exit_code == 1
+    expect run_command("export/contacts.dat export/notes.dat --out {"é".repeat(119)}")
+      == printed(0, [
+        "Contacts:  6 exported, 0 deleted, 0 unreadable",
+        "Notes:     6 match the old reader's, 0 withheld",
+        "Blocks:    6 used, 0 free, 0 orphaned, 0 disputed",
+        "Free list: ends properly",
+      ])
+  })
+}
+
+fn copy_given_files_to(folder: Str) {
+  for name in ["contacts", "notes"] { write_file("{folder}/{name}.dat", all_files()[name]) }
+}
+
+test "a folder that isn't an export is refused as that, even with the given files in it"
+    with scenarios {
+  with_sound_files(() => {
+    copy_given_files_to("mine")
+    for name in usual_files { write_file("mine/{name}", "[]\n") }
+    write_file("mine/todo.txt", "Ring Bob.\n")
+    arguments = "mine/contacts.dat mine/notes.dat --out mine --replace"
+    expect_refusal(arguments, 4, "mine isn't an earlier export, so it wasn't replaced")
+  })
+}
+
+test "a folder that isn't an export is refused as that, even if the disk is full" with scenarios {
+  with_sound_files(() => {
+    write_file("export/todo.txt", "Ring Bob.\n")
+    main_host().edit_disk(disk => { disk.free_bytes = 0 })
+    expect_refusal(replace_command, 4, "export isn't an earlier export, so it wasn't replaced")
+  })
+}
+
+test "a given file is refused in a partial folder that's elsewhere, or named by a hash"
+    with scenarios {
+  partial_name = each("old/.partial-tree-of-export", ".partial-tree-12-34")
+  left = "{partial_name}/.partial-tree-123"
+  (given, named) = each(
+    ("{left}/contacts.dat notes", "{left}/contacts.dat"),
+    ("contacts {left}/notes.dat", "{left}/notes.dat"),
+    ("{left}/contacts.dat {left}/notes.dat", "{left}/contacts.dat"),
+  )
+
+  with_sound_files(() => {
+    copy_given_files_to(left)
+    message = "{named} is in an unfinished export to export, which this run would remove"
+    expect_refusal("{given} --out export", 2, message)
   })
 }
