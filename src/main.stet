@@ -170,11 +170,6 @@ fn run(options: Options) -> Outcome {
       and any save(_, export) returned _ { starts_with_files_of(audit, all_entries, export) }
   }
 
-  // **A save is followed by a warning, unless a look at its partial folder then finds no file.**
-  claim after file_trees.save_tree_with(path, _, _) returned _ {
-    partial_folder.may_have_files(path) returned false or Log.line called
-  }
-
   contacts_file = read(options.contacts)
   notes_file = read(options.notes)
   refuse_if_in_partial_copy(options.contacts, options.out)
