@@ -4,14 +4,13 @@
 // which may take the place of an earlier export. A repair adds a sound pair of files to it.
 import cli
 import file_trees
-import glue
 import io
 import system
-import tasks
 import unix { FileControl }
 import ./audit { Audit }
 import ./blocks
 import ./comparison
+import ./confirmation { confirm_entries, confirm_repair }
 import ./entries { Entry }
 import ./old_reader { OldReader }
 import ./options { Options }
@@ -134,30 +133,6 @@ fn refuse_if_in_partial_copy(file: cli.File, out: cli.File) {
   }
 }
 
-// `place` ends the message, to say which files the old reader was given.
-fn confirm(place: Str, compare: fn() fails comparison.Mismatch | glue.LibraryError) {
-  // If the old reader's process dies, the call to it panics.
-  tasks.isolated(() => compare()) catch e {
-    problem = match e {
-      comparison.Mismatch(mismatch) => "reads slot {mismatch.slot} differently"
-      glue.LibraryError(error) => "failed with \"{error.message}\""
-      tasks.StopReport(_) => "crashed"
-    }
-
-    fail Failure {
-      outcome: :not_confirmed,
-      message: "nothing was exported: the old reader {problem}{place}",
-    }
-  }
-}
-
-fn confirm_repair(audit: Audit, repaired: Repair) {
-  intended = repair.intended_entries(audit, repaired.actions)
-  confirm(" in the repaired files", () => {
-    comparison.check_exactly(repaired.pair.contacts_file, repaired.pair.notes_file, intended)
-  })
-}
-
 fn run(options: Options) -> Outcome {
   // It reports only an export that it saved, and its verdict is about that export.
   claim if succeeds { save returned _ and result is :clean | :damage_found }
@@ -185,7 +160,7 @@ fn run(options: Options) -> Outcome {
   audit = Audit(all_slots, notes)
   all_entries = entries.list(audit)
   named = slots_to_restore(audit, options.restore)
-  confirm("", () => comparison.check(contacts_file, notes_file, all_entries))
+  confirm_entries(contacts_file, notes_file, all_entries)
   var files = report.files(audit, all_entries), summary = report.summary(audit, all_entries)
   if options.repair {
     repaired = repair.make(contacts_file, audit, named)

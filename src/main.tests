@@ -1,5 +1,6 @@
 // These tests run the real main, and the real old reader, on a simulated machine.
 import file_details
+import glue
 import server/scenarios {
   CommandResult, check_all_or_nothing, check_concurrent, read_file, read_file_bytes, run_command,
   start_command, main_host, write_file,
