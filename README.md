@@ -211,7 +211,7 @@ is what the line says.
 **Checked on every run:** each undamaged entry equals the old reader's, character for character. In a
 repaired pair, the old reader finds exactly the intended contacts and notes. Before a replacement is
 put in place, its mode is read from the disk, and must give others no access. The program can write
-only the `--out` folder and its partial copy, and read only those and the two given files. The Python
+only the `--out` folder and its partial folder, and read only those and the two given files. The Python
 runs in a sandbox, and is given only the bytes of the two files, or of the repaired pair.
 
 **Also only tested:** the order of the pieces that are set aside, and that they aren't split more than

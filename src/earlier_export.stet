@@ -7,7 +7,7 @@ const repair_names: List<Text> = ["contacts.dat", "notes.dat", "repairs.json"]
 
 pub type Found = nothing | export | something_else
 
-pub fn look_at(path: Path) -> Found {
+pub fn what_is_at(path: Path) -> Found {
   // **An export is a folder, and not a link to one, whose listing is an export's.**
   claim if succeeds and result is :export {
     (any file_details.metadata(examined, follow) returned details {
@@ -44,14 +44,4 @@ spec fn lists(listing: [io.Entry], name: Str) -> Bool {
 spec fn is_export_name(name: Str) -> Bool {
   name is "contacts.json" | "set-aside.json" | "audit.json"
     or name is "contacts.dat" | "notes.dat" | "repairs.json"
-}
-
-// Whether replacing the export at `folder` would remove `file`, however either is spelled.
-pub fn holds(folder: Path, file: Path) -> Bool {
-  details = file_details.metadata(file, true) else return false
-  is_listed = io.list(folder)
-    .any(entry => entry.stat.device == details.device and entry.stat.inode == details.inode)
-
-  // A hard link outside the folder would outlast it.
-  is_listed and (details.links <= 1 or io.is_within(file, folder))
 }

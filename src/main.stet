@@ -12,9 +12,9 @@ import ./blocks
 import ./confirmation { confirm_entries, confirm_repair }
 import ./entries
 import ./export_spec { are_named_in, is_confirmed_export, starts_with_files_of }
+import ./given_files
 import ./options { Options }
 import ./outcome { Failure, Outcome }
-import ./partial_folder
 import ./repair
 import ./report
 import ./restore
@@ -63,17 +63,6 @@ fn slots_to_restore(audit: Audit, lists: [Text]) -> Set<Size> {
   }
 }
 
-// A killed repair leaves a pair of files in its partial folder, which the next save to the same
-// place removes. That mustn't take a given file with it.
-fn refuse_if_in_partial_copy(file: cli.File, out: cli.File) {
-  if partial_folder.may_hold(out.path(), file.path()) {
-    fail Failure {
-      outcome: :bad_input,
-      message: "{file} is in an unfinished export to {out}, which this run would remove",
-    }
-  }
-}
-
 fn run(options: Options) -> Outcome {
   // It reports only an export that it saved, and its verdict is about that export.
   claim if succeeds { save returned _ and result is :clean | :damage_found }
@@ -88,8 +77,7 @@ fn run(options: Options) -> Outcome {
 
   contacts_file = read(options.contacts)
   notes_file = read(options.notes)
-  refuse_if_in_partial_copy(options.contacts, options.out)
-  refuse_if_in_partial_copy(options.notes, options.out)
+  given_files.refuse_if_in_partial_folder(options)
   all_slots = slots.parse(contacts_file) catch _ {
     fail Failure { outcome: :bad_input, message: "{options.contacts} isn't a contacts file" }
   }

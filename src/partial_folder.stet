@@ -2,8 +2,6 @@
 // that it replaced. A run that's killed leaves it there, and the next one may remove it or keep it.
 //
 // It's reached by handles, since the program's limits don't allow a path to it.
-import file_details
-import io
 import system { Disk, OpenFile }
 import unix { FileControl, FileInfo, Metadata }
 
@@ -36,25 +34,20 @@ pub fn may_have_files(out: Path) -> Bool {
   (not files_in(out).is_empty()) catch _ { true }
 }
 
-// Whether `file` is in the partial folder, however either is spelled. It errs on the safe side, and
-// counts one of the same name in another place, and one that's named by a hash.
-pub fn may_hold(out: Path, file: Path) -> Bool {
-  name = out.name() else return false
+// Whether a path leads through a folder that's named as a partial one is.
+pub type Naming =
+  | same_name    // the name that this --out's partial folder has
+  | hashed_name  // as earlier versions made for an --out whose name was too long
+  | other_name   // another --out's, or this one's in another letter case
+  | no_name
 
-  // Some files that can be read, such as pipes, have no real path.
-  path = io.real_path(file) catch _ { "/{file}" }
-  is_in_hashed = path.cut_text("/.partial-tree-").1 is some(rest) and not rest.starts_with("of-")
-  if is_in_hashed or path.contains("/{prefix}{name}/") { return true }
-
-  // Names don't settle it on a disk that ignores case. A hard link elsewhere outlasts the folder.
-  is_in_any = path.lower_ascii().contains("/{prefix}")
-  {
-    given = file_details.metadata(file, true) else return false
-    (given.links <= 1 or is_in_any)
-      and files_in(out).any(found => found.device == given.device and found.inode == given.inode)
-  } catch _ {
-    is_in_any
+pub fn named_in(path: Str, out_name: Str) -> Naming {
+  if path.contains("/{prefix}{out_name}/") { return :same_name }
+  if path.cut_text("/.partial-tree-").1 is some(rest) and not rest.starts_with("of-") {
+    return :hashed_name
   }
+
+  if path.lower_ascii().contains("/{prefix}") { :other_name } else { :no_name }
 }
 
 // Closes the export that this run is writing to other users, and returns whether that worked.
@@ -72,25 +65,26 @@ pub fn make_export_private(out: Path) -> Bool {
   // If an earlier run's partial folder was kept, this run's is inside it, with the same name.
   while open_folder(folder.entry(name)) is some(inner) { folder = inner }
 
-  [export] = list(folder).filter(entry => look_at(folder.entry(entry.name))?.kind is some(:folder))
+  [export] = list(folder)
+      .filter(entry => metadata_of(folder.entry(entry.name))?.kind is some(:folder))
     else return false
 
-  details = look_at(folder.entry(export.name)) else return false
+  details = metadata_of(folder.entry(export.name)) else return false
   if details.mode & 0o077 == 0 { return true }
 
   // A new folder may inherit the set-group-ID bit, so that stays.
   :done = FileControl.chmod_in(folder, export.name, details.mode & 0o7700) else return false
-  look_at(folder.entry(export.name)) is some(changed) and changed.mode & 0o077 == 0
+  metadata_of(folder.entry(export.name)) is some(changed) and changed.mode & 0o077 == 0
 }
 
 // Everything in it but folders, at any depth.
-fn files_in(out: Path) -> List<Metadata> {
+pub fn files_in(out: Path) -> List<Metadata> {
   top = open(out, :read) else return []
   var files = List<Metadata>(), pending: List<List<u8>> = [[]]
   while pending.pop() is some(below) {
     folder = open_folder(top.below(below)) else continue
     for entry in list(folder) {
-      details = look_at(folder.entry(entry.name)) else continue
+      details = metadata_of(folder.entry(entry.name)) else continue
       if details.kind is not :folder {
         files.push(details)
       } else if below.is_empty() {
@@ -122,7 +116,7 @@ fn open_folder(at: system.At) -> OpenFile? {
   }
 }
 
-fn look_at(at: system.At) -> Metadata? {
+fn metadata_of(at: system.At) -> Metadata? {
   match FileInfo.stat(at, false) {
     :ok(details) => details
     :failed(:missing) => none

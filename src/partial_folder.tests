@@ -1,4 +1,6 @@
+import file_details
 import file_trees
+import io
 import system { FakeDisk }
 import unix { FakeProcess }
 
@@ -12,27 +14,12 @@ test "a name's length is counted in bytes, without its folder or a last slash" {
   expect not can_be_found("desk/{too_long}") and not can_be_found("desk/{too_long}/")
 }
 
-test "a file in the partial folder is noticed under another spelling" {
-  Fs.ignores_case = true
-  Fs.files["{left}"] = []
-  file_details.make_symlink(left, "link")
-  if each(false, true) { file_details.make_hard_link(left, "hard") }
-  expect may_hold("desk/OUT", "DESK/.PARTIAL-TREE-OF-OUT/.partial-tree-7/notes.dat")
-  expect may_hold("desk/OUT", "link")
-}
-
-test "a hard link that's elsewhere, or a file in another name's partial folder, is safe" {
-  Fs.files["{left}"] = []
-  file_details.make_hard_link(left, "hard")
-  expect not may_hold("desk/out", "hard")
-  expect not may_hold("desk/OUT", left)
-}
-
-test "a failing disk doesn't hide a file that's in the partial folder" {
-  Fs.ignores_case = true
-  Fs.files["{left}"] = []
-  Fs.failing_calls = [each(0..30)]
-  expect may_hold("desk/OUT", left)
+test named_in {
+  "/desk/.partial-tree-of-out/.partial-tree-7/notes.dat", "out"   => :same_name
+  "/desk/.partial-tree-12-34/.partial-tree-7/notes.dat", "out"    => :hashed_name
+  "/desk/.partial-tree-of-other/.partial-tree-7/notes.dat", "out" => :other_name
+  "/desk/.partial-tree-of-OUT/.partial-tree-7/notes.dat", "out"   => :other_name
+  "/desk/out/notes.dat", "out"                                    => :no_name
 }
 
 test "the folder is named as --out is spelled" {

@@ -2,6 +2,7 @@
 import cli
 import unix { ProcessControl }
 import ./earlier_export
+import ./given_files
 import ./options { Options }
 import ./outcome { Failure }
 import ./partial_folder
@@ -15,25 +16,24 @@ pub fn prepare_swap(options: Options) {
   // **It passes only a free name, or an earlier export that has neither given file.**
   claim if succeeds {
     out = options.out.path()
-    earlier_export.look_at(out) returned :nothing
-      or (earlier_export.look_at(out) returned :export
-        and earlier_export.holds(out, options.contacts.path()) returned false
-        and earlier_export.holds(out, options.notes.path()) returned false)
+    earlier_export.what_is_at(out) returned :nothing
+      or (earlier_export.what_is_at(out) returned :export
+        and given_files.is_in_earlier_export(out, options.contacts.path()) returned false
+        and given_files.is_in_earlier_export(out, options.notes.path()) returned false)
   }
 
   // **What replaces an earlier export is private.**
   claim if succeeds {
-    after earlier_export.look_at(_) returned :export {
+    after earlier_export.what_is_at(_) returned :export {
       partial_folder.make_export_private(options.out.path()) returned true
     }
   }
 
-  match earlier_export.look_at(options.out.path()) {
+  match earlier_export.what_is_at(options.out.path()) {
     :nothing => {}
     :something_else => fail not_an_export(options.out)
     :export => {
-      refuse_if_in_export(options.contacts, options.out)
-      refuse_if_in_export(options.notes, options.out)
+      given_files.refuse_if_in_earlier_export(options)
       make_private(options.out)
     }
   }
@@ -42,23 +42,12 @@ pub fn prepare_swap(options: Options) {
 // The same refusal, for a save that has failed. A link at --out or a full disk stops a save before
 // `prepare_swap`, with an error that doesn't say whether an earlier export is there.
 pub fn refuse_if_in_the_way(out: cli.File) {
-  found = earlier_export.look_at(out.path()) catch _ { return }
+  found = earlier_export.what_is_at(out.path()) catch _ { return }
   if found is :something_else { fail not_an_export(out) }
 }
 
 fn not_an_export(out: cli.File) -> Failure {
   Failure { outcome: :output_lost, message: "{out} isn't an earlier export, so it wasn't replaced" }
-}
-
-fn refuse_if_in_export(file: cli.File, out: cli.File) {
-  claim if succeeds { earlier_export.holds(out.path(), file.path()) returned false }
-
-  if earlier_export.holds(out.path(), file.path()) {
-    fail Failure {
-      outcome: :bad_input,
-      message: "{file} is in the earlier export to {out}, which this run would remove",
-    }
-  }
 }
 
 fn make_private(out: cli.File) {
