@@ -3,7 +3,7 @@ import ./audit
 import ./blocks
 import ./repair
 import ./samples {
-  audit_of, block_bytes, contacts_file, last, live, no_block, notes_file, slot_bytes,
+  audit_of, block_bytes, contacts_file, last, live, missing_block, no_block, notes_file, slot_bytes,
 }
 import ./slots
 
@@ -11,7 +11,7 @@ const note = "\u{feff}Zoë\r\n\0 "
 
 // Ann's note is undamaged, and Bob's, in the slot before hers, is cut short.
 fn check_sample() {
-  slot_list = [slot_bytes('L', "Bob", 9, "lost"), live(0, note)]
+  slot_list = [slot_bytes('L', "Bob", missing_block, "lost"), live(0, note)]
   all_entries = entries.list(audit_of(slot_list, no_block, [last(note)]))
   check(contacts_file(slot_list), notes_file(no_block, [last(note)]), all_entries)
 }

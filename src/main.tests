@@ -8,7 +8,8 @@ import server/scenarios {
 import sim
 import ./old_reader { OldEntry, OldReader }
 import ./samples {
-  block_bytes, contacts_file, last, live, no_block, notes_file, padded, slot_bytes,
+  block_bytes, contacts_file, details_bytes, last, live, missing_block, no_block, notes_file,
+  padded, slot_bytes,
 }
 
 const command = "contacts notes --out export"
@@ -20,8 +21,8 @@ fn with_files(contacts: [u8], notes: [u8], scene: fn()) {
 
 // Ann has a note, and Bob was deleted properly.
 fn with_sound_files(scene: fn()) {
-  fields = concat([padded("Ann", 50), padded("Acme", 50), padded("555", 25), "a@b"])
-  contacts = contacts_file([slot_bytes('L', fields, 0, "Zoë\r\n"), slot_bytes('D', "Bob", 1, "b")])
+  ann = details_bytes("Ann", "Acme", "555", "a@b")
+  contacts = contacts_file([slot_bytes('L', ann, 0, "Zoë\r\n"), slot_bytes('D', "Bob", 1, "b")])
   with_files(contacts, notes_file(1, [last("Zoë\r\n"), last("b")]), scene)
 }
 
@@ -177,9 +178,7 @@ test "nothing is exported if the old reader raises an exception" with scenarios 
     expect run_command(command)
       == CommandResult { exit_code: 3, stderr: "contact-notes: nothing was exported: {problem}\n" }
 
-    for name in ["contacts.json", "set-aside.json", "audit.json"] {
-      expect read_file("export/{name}") is none
-    }
+    expect has_saved_nothing()
 
     // It has left nothing that's in the way of another try.
     expect run_command(command).exit_code == 0
@@ -237,8 +236,8 @@ fn printed(exit_code: u8, lines: [Str]) -> CommandResult {
   CommandResult { exit_code, stdout: lines.join("\n") + "\n" }
 }
 
-const zoe = concat([padded("Zoë Adams", 50), padded("Adams & Co", 50), "555-0101"])
-const zoes_note = "Prefers mornings, room 149."
+const zoe = details_bytes("Zoë Adams", "Adams & Co", "555-0101")
+const short_note = "Prefers mornings, room 149."
 
 const cys_note = "Owes us for March, invoice 54. "
   + "Promised to pay half by Friday and the rest with the next order. ".repeat(2)
@@ -249,20 +248,20 @@ const cys_note = "Owes us for March, invoice 54. "
 fn with_crossed_files(scene: fn()) {
   dees_note = "Asked us not to call before week 45."
   contacts = contacts_file([
-    slot_bytes('L', zoe, 0, zoes_note),
+    slot_bytes('L', zoe, 0, short_note),
     slot_bytes('L', "Bob Reyes", 1, "Wants a quote for 40 drills."),
     slot_bytes('D', "Dee Okafor", 2, dees_note),
     slot_bytes('L', "Cy Tanaka", 1, cys_note),
-    slot_bytes(0, "Eve Lind", 99, ""),
-    slot_bytes('L', "Flo Marsh", 99, ""),
+    slot_bytes(0, "Eve Lind", missing_block, ""),
+    slot_bytes('L', "Flo Marsh", missing_block, ""),
   ])
 
   notes = notes_file(2, [
-    block_bytes(99, zoes_note),
+    block_bytes(missing_block, short_note),
     block_bytes(5, cys_note[..122]),
-    block_bytes(99, dees_note),
-    block_bytes(99, "Met at the trade fair."),
-    block_bytes(99, cys_note[244..]),
+    block_bytes(missing_block, dees_note),
+    block_bytes(missing_block, "Met at the trade fair."),
+    block_bytes(missing_block, cys_note[244..]),
     block_bytes(4, cys_note[122..244]),
   ])
 
@@ -279,7 +278,7 @@ const crossed_summary = """
 test "a repair adds a sound pair, and a list of what to follow up" with scenarios {
   wiped = concat([padded("", 199), "D"])
   contacts = contacts_file([
-    slot_bytes('L', zoe, 0, zoes_note),
+    slot_bytes('L', zoe, 0, short_note),
     slot_bytes('L', "Bob Reyes", 1, notice),
     wiped,
     slot_bytes('L', "Cy Tanaka", 2, notice),
@@ -302,7 +301,7 @@ test "a repair adds a sound pair, and a list of what to follow up" with scenario
     expect read_file("export/repairs.json") == "[\n{rows.join(",\n")}\n]\n"
     expect read_file_bytes("export/contacts.dat") == contacts
     expect read_file_bytes("export/notes.dat")
-      == notes_file(no_block, [last(zoes_note), last(notice), last(notice)])
+      == notes_file(no_block, [last(short_note), last(notice), last(notice)])
 
     expect run_command("export/contacts.dat export/notes.dat --out again") == printed(0, [
       "Contacts:  4 exported, 2 deleted, 0 unreadable",
@@ -398,9 +397,9 @@ test "slots that share a block, or are on the free list, can all be restored" wi
   ])
 
   notes = notes_file(1, [
-    block_bytes(99, "Call back in week 146."),
-    block_bytes(99, "Sent price list 28."),
-    block_bytes(99, order[..122]),
+    block_bytes(missing_block, "Call back in week 146."),
+    block_bytes(missing_block, "Sent price list 28."),
+    block_bytes(missing_block, order[..122]),
   ])
 
   with_files(contacts, notes, () => {
@@ -462,17 +461,17 @@ fn refused_as_no_export(name: Str) -> CommandResult {
 test "one folder can be used for run after run" with scenarios {
   debt = "Owes us for March. " + "Call again about the invoice. ".repeat(9) + "Ref 116"
   contacts = contacts_file([
-    slot_bytes('L', concat([padded("Ann Weber", 50), "Weber AG"]), 0, anns_note),
+    slot_bytes('L', weber, 0, webers_note),
     slot_bytes('L', "Bob Reyes", 1, "Wants a quote for 400 drills."),
-    slot_bytes('D', "Dee Okafor", 99, ""),
+    slot_bytes('D', "Dee Okafor", missing_block, ""),
     slot_bytes('L', "Cy Tanaka", 1, debt),
   ])
 
-  notes = notes_file(99, [
-    block_bytes(99, anns_note),
+  notes = notes_file(missing_block, [
+    block_bytes(missing_block, webers_note),
     block_bytes(2, debt[..122]),
     block_bytes(3, debt[122..244]),
-    block_bytes(99, debt[244..]),
+    block_bytes(missing_block, debt[244..]),
   ])
 
   summary = """
@@ -526,7 +525,7 @@ test "a replacement leaves just what the same run would in a new folder" with sc
 
 test "nothing but an earlier export is replaced" with scenarios {
   with_sound_files(() => {
-    for name in usual_files { write_file("mine/{name}", "[]\n") }
+    write_earlier_export("mine")
     write_file("mine/todo.txt", "Ring Bob.\n")
     before = all_files()
     out = each("mine", "mine/todo.txt", "notes", ".")
@@ -561,7 +560,7 @@ test "a full disk leaves the earlier export as it was" with scenarios {
 
 test "whatever fails, the folder has one run's files" with scenarios {
   with_sound_files(() => {
-    for name in usual_files { write_file("export/{name}", "earlier") }
+    write_earlier_export("export")
     for name in repair_files { write_file("export/{name}", "earlier") }
     check_all_or_nothing(replace_command)
   })
@@ -576,10 +575,7 @@ test "two replacements act as if one ran after the other" with scenarios {
 
 test "a file that's added while the new export is being written isn't lost" with scenarios {
   with_sound_files(() => {
-    if each(false, true) {
-      for name in usual_files { write_file("export/{name}", "earlier") }
-    }
-
+    if each(false, true) { write_earlier_export("export") }
     operation = each(1..=80)
     (result, was_added) = sim.pause_at_file_operation(
       operation,
@@ -625,19 +621,14 @@ test "an earlier export isn't replaced if it has a given file" with scenarios {
 
 test "on a disk that can't swap, the run after a kill puts the earlier export back" with scenarios {
   with_sound_files(() => {
-    for name in usual_files { write_file("export/{name}", "earlier") }
+    write_earlier_export("export")
     main_host().edit_disk(disk => { disk.supports_swaps = false })
     before = all_files()
     var operation = 0
     while read_file("export/audit.json") == "earlier" {
       expect all_files() == before
       operation += 1
-      _ = sim.pause_at_file_operation(
-        operation,
-        1m,
-        () => run_command(replace_command),
-        _ => main_host().kill(),
-      )
+      _ = kill_at(operation, replace_command)
       was_missing = has_saved_nothing()
       expect run_command(command).exit_code == 4
       if was_missing { break }
@@ -647,17 +638,16 @@ test "on a disk that can't swap, the run after a kill puts the earlier export ba
   })
 }
 
-const short_note = "Prefers mornings, room 149."
 const anns_slot = slot_bytes('L', "Ann", 0, short_note)
 const ann_and_bob = contacts_file([anns_slot, slot_bytes('D', "Bob", 1, "x".repeat(300))])
 
 // Bob's deleted note left the free list 1, 2 and then `link`. Block 2 starts at byte 268.
 fn notes_with_freed_blocks(link: u32) -> List<u8> {
   notes_file(1, [
-    block_bytes(99, short_note),
+    block_bytes(missing_block, short_note),
     block_bytes(2, samples.full),
     block_bytes(link, samples.full),
-    block_bytes(99, "x".repeat(56)),
+    block_bytes(missing_block, "x".repeat(56)),
   ])
 }
 
@@ -681,7 +671,7 @@ test "a free list that's cut inside a block's first six bytes doesn't end proper
 }
 
 test "the free list's first block may be the one that's cut" with scenarios {
-  notes = notes_file(1, [block_bytes(99, short_note), block_bytes(99, "")])
+  notes = notes_file(1, [block_bytes(missing_block, short_note), block_bytes(missing_block, "")])
   with_files(contacts_file([anns_slot]), notes[..141], () => {
     expect run_command(command) == printed(1, [summary_for_ann(0, 1, leads_nowhere)])
   })
@@ -777,8 +767,8 @@ fn files_below(folder: Str) -> List<Text> {
   all_files().keys().filter(path => path.starts_with("{folder}/"))
 }
 
-fn write_earlier_export() {
-  for name in usual_files { write_file("desk/export/{name}", "earlier") }
+fn write_earlier_export(folder: Str) {
+  for name in usual_files { write_file("{folder}/{name}", "earlier") }
 }
 
 test "every run warns of notes that stay in a partial folder that others can read" with scenarios {
@@ -796,7 +786,7 @@ test "every run warns of notes that stay in a partial folder that others can rea
 
 test "a run warns of notes that stay after an export was put back by hand" with scenarios {
   with_sound_files(() => {
-    write_earlier_export()
+    write_earlier_export("desk/export")
     main_host().edit_disk(disk => { disk.supports_swaps = false })
     var operation = 1
     while not files_below("desk/export").is_empty() {
@@ -804,7 +794,7 @@ test "a run warns of notes that stay after an export was put back by hand" with 
       operation += 1
     }
 
-    write_earlier_export()
+    write_earlier_export("desk/export")
     result = run_command("{desk_command} --replace")
     expect result.exit_code == 0 and not files_below(partial).is_empty()
     expect result.stderr == warning
@@ -829,7 +819,7 @@ fn meddle(how: Meddling) {
       main_host().run_function(() => io.rename("desk", "original"))
       for path, contents in files { write_file(path, contents) }
     }
-    :put_back => write_earlier_export()
+    :put_back => write_earlier_export("desk/export")
   }
 }
 
@@ -838,7 +828,7 @@ test "whatever follows a kill, the next export warns exactly if files are left" 
   how = each(Meddling.all)
   operation = each(1..=200)
   with_sound_files(() => {
-    write_earlier_export()
+    write_earlier_export("desk/export")
     main_host().edit_disk(disk => { disk.supports_swaps = supports_swaps })
     was_killed = kill_at(operation, "{desk_command} --replace")
     if operation == 200 { expect not was_killed }  // So no operation was left out.
@@ -852,7 +842,7 @@ test "whatever follows a kill, the next export warns exactly if files are left" 
 test "whichever call fails, a run that saves its export warns of files left" with scenarios {
   call = each(0..=300)
   with_sound_files(() => {
-    write_earlier_export()
+    write_earlier_export("desk/export")
     main_host().edit_disk(disk => { disk.failing_calls = [call] })
     result = run_command("{desk_command} --replace")
     if call == 300 {
@@ -877,14 +867,15 @@ test "an export isn't replaced on a disk where the new one can't be private" wit
   })
 }
 
-const anns_note = "Prefers mornings. Ref 81"
+const weber = details_bytes("Ann Weber", "Weber AG")
+const webers_note = "Prefers mornings. Ref 81"
 const catalog_note = "Asked about the spring catalog. ".repeat(8) + "Ref 12"
 
 // Only Ann's note is undamaged. Eve and Flo share theirs, and the rest have one kind of damage
 // each.
 fn with_every_damage(scene: fn()) {
   contacts = contacts_file([
-    slot_bytes('L', concat([padded("Ann Weber", 50), "Weber AG"]), 0, anns_note),
+    slot_bytes('L', weber, 0, webers_note),
     slot_bytes('L', "Bob Reyes", 1, catalog_note),
     slot_bytes('L', "Cy Tanaka", 3, "Wants 40 drills. Ref 12"),
     slot_bytes('L', "Dee Okafor", 4, "Owes 4,000 for March. Ref 116"),
@@ -892,15 +883,15 @@ fn with_every_damage(scene: fn()) {
     slot_bytes('L', "Flo Marsh", 5, "Call back in week 146."),
   ])
 
-  var shortened = block_bytes(99, "Owes 4,000 for March")
+  var shortened = block_bytes(missing_block, "Owes 4,000 for March")
   shortened[4] = 4
-  notes = notes_file(99, [
-    block_bytes(99, anns_note),
+  notes = notes_file(missing_block, [
+    block_bytes(missing_block, webers_note),
     block_bytes(2, catalog_note[..122]),
     block_bytes(1, catalog_note[122..244]),
-    block_bytes(99, "Wants 90 drills. Ref 12"),
+    block_bytes(missing_block, "Wants 90 drills. Ref 12"),
     shortened,
-    block_bytes(99, "Call back in week 146."),
+    block_bytes(missing_block, "Call back in week 146."),
   ])
 
   with_files(contacts, notes, scene)
@@ -977,7 +968,7 @@ test "a folder that isn't an export is refused as that, even with the given file
     with scenarios {
   with_sound_files(() => {
     copy_given_files_to("mine")
-    for name in usual_files { write_file("mine/{name}", "[]\n") }
+    write_earlier_export("mine")
     write_file("mine/todo.txt", "Ring Bob.\n")
     arguments = "mine/contacts.dat mine/notes.dat --out mine --replace"
     expect_refusal(arguments, 4, "mine isn't an earlier export, so it wasn't replaced")

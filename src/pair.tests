@@ -1,10 +1,11 @@
 import ./samples {
-  block_bytes, contacts_file, full, last, live, no_block, notes_file, padded, slot_bytes,
+  block_bytes, contacts_file, full, last, live, missing_block, no_block, notes_file, padded,
+  slot_bytes,
 }
 
 test "notes are stored in slot order, in as few blocks as they need" {
   long = "x".repeat(121) + "€"
-  given = contacts_file(List.filled(4, live(9, "stale")))
+  given = contacts_file(List.filled(4, live(missing_block, "stale")))
   expect write(given, [full, "", long, "a"]) == Pair {
     contacts_file: contacts_file([live(0, full), live(no_block, ""), live(1, long), live(3, "a")]),
     notes_file: notes_file(no_block, [
@@ -18,7 +19,7 @@ test "notes are stored in slot order, in as few blocks as they need" {
 
 test "details are copied byte for byte, even garbled ones" {
   details = concat(["Zoë".bytes[..3], "\0\0", "x".repeat(184)])
-  given = contacts_file([slot_bytes('L', details, 9, "stale")])
+  given = contacts_file([slot_bytes('L', details, missing_block, "stale")])
   expect write(given, ["a"]).contacts_file == contacts_file([slot_bytes('L', details, 0, "a")])
 }
 

@@ -1,5 +1,6 @@
 import ./samples {
-  audit_of, block_bytes, contacts_file, full, last, live, no_block, notes_file, padded, slot_bytes,
+  audit_of, block_bytes, contacts_file, full, last, live, missing_block, no_block, notes_file,
+  padded, slot_bytes,
 }
 
 fn repair_of(
@@ -14,8 +15,8 @@ fn repair_of(
 test "each kind of slot has its action" {
   slot_list = [
     live(1, "a"),
-    live(7, ""),
-    live(9, "lost"),
+    live(missing_block, ""),
+    live(missing_block, "lost"),
     slot_bytes('D', "Bob", 0, "b"),
     slot_bytes('?', "Cy", 0, "b"),
     padded("Dee", 199),

@@ -1,4 +1,4 @@
-import ./samples { audit_of, last, live, no_block, slot_bytes }
+import ./samples { audit_of, last, live, missing_block, no_block, slot_bytes }
 
 // Only slots 1 and 2 have restorable notes.
 fn named_in(list: Str) -> Set<Size> {
@@ -7,7 +7,7 @@ fn named_in(list: Str) -> Set<Size> {
     live(1, "fits"),
     live(1, "fits"),
     live(1, "else"),
-    live(9, "lost"),
+    live(missing_block, "lost"),
     slot_bytes('D', "Bob", 1, "fits"),
     slot_bytes('?', "Cy", 1, "fits"),
     live(no_block, ""),

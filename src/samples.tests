@@ -5,7 +5,8 @@ import ./blocks
 import ./slots
 
 pub const no_block: u32 = 0xffff_ffff
-pub const full = "x".repeat(122)  // the text of a full block
+pub const missing_block: u32 = 99  // a link to a block that no sample has
+pub const full = "x".repeat(122)   // the text of a full block
 
 pub fn padded(bytes: [u8], size: Size) -> List<u8> {
   var result = copy bytes
@@ -13,9 +14,14 @@ pub fn padded(bytes: [u8], size: Size) -> List<u8> {
   result
 }
 
+// The name comes first, so a name alone will also do for a slot's details.
+pub fn details_bytes(name: Str, company: Str, phone: Str = "", email: Str = "") -> List<u8> {
+  concat([padded(name, 50), padded(company, 50), padded(phone, 25), email])
+}
+
 // The slot records the size and checksum of `note`, whatever the blocks hold.
-pub fn slot_bytes(status: u8, name: [u8], first_block: u32, note: [u8]) -> List<u8> {
-  var bytes = padded(name, 189)
+pub fn slot_bytes(status: u8, details: [u8], first_block: u32, note: [u8]) -> List<u8> {
+  var bytes = padded(details, 189)
   bytes.put_le32(first_block)
   bytes.put_le16(u16(note.size))
   bytes.put_le32(crc.crc32(0, note))
