@@ -1,16 +1,12 @@
-#!/usr/bin/env python3
+#!/usr/bin/env -S python3 -B
 """Tests the old storage module by itself."""
 
 import io
-import pathlib
 import random
-import sys
 import tempfile
 import unittest
 
-sys.dont_write_bytecode = True
-sys.path.insert(0, str(pathlib.Path(__file__).resolve().parent.parent / "legacy"))
-
+import harness  # only to put legacy/ on the path
 from contact_store import Contact, ContactStore, open_store
 
 

@@ -1,13 +1,13 @@
-#!/usr/bin/env python3
+#!/usr/bin/env -S python3 -B
 """Runs a copy of the built program, $PROGRAM, whose old reader has been made to fail."""
 
 import os
 import pathlib
 import shutil
-import subprocess
-import sys
 
-LEGACY = pathlib.Path(__file__).resolve().parent.parent / "legacy"
+import harness
+
+GIVEN = ["contacts", "notes"]
 REFUSAL = "contact-notes: nothing was exported: the old reader "
 
 built = pathlib.Path(os.environ["PROGRAM"])
@@ -21,15 +21,14 @@ source = module.read_text()
 
 work = pathlib.Path("work")
 work.mkdir()
-subprocess.run([sys.executable, "-B", LEGACY / "make_sample.py", "c", "n"], cwd=work, check=True)
+harness.write_sample(work)
 
 
 def run_with(addition, *options):
     """Adds code to the old module. Returns the exit code, the last error and the files left."""
     module.unlink()
     module.write_text(f"{source}\nimport os\n{addition}\n")
-    command = [program, "c", "n", "--out", "export", *options]
-    result = subprocess.run(command, cwd=work, capture_output=True, text=True, timeout=60)
+    result = harness.run("export", *options, folder=work, program=program)
     return result.returncode, result.stderr.splitlines()[-1:], sorted(os.listdir(work))
 
 
@@ -40,7 +39,7 @@ for body, problem in [
     ("return Contact(7)", "crashed"),  # This doesn't fit the port's type.
 ]:
     outcome = run_with(f"def read(self, slot): {body}\nContactStore.read = read")
-    assert outcome == (3, [REFUSAL + problem], ["c", "n"]), (body, outcome)
+    assert outcome == (3, [REFUSAL + problem], GIVEN), (body, outcome)
 
 # Only a repair asks which slots are live, so these fail once the given files have been confirmed.
 for body, problem in [
@@ -49,12 +48,12 @@ for body, problem in [
     ("return [0, 1, 2, 3]", "reads slot 2 differently"),
 ]:
     outcome = run_with(f"def slots(self): {body}\nContactStore.live_slots = slots", "--repair")
-    assert outcome == (3, [f"{REFUSAL}{problem} in the repaired files"], ["c", "n"]), (body, outcome)
+    assert outcome == (3, [f"{REFUSAL}{problem} in the repaired files"], GIVEN), (body, outcome)
 
 # The reader starts before main does, so it's the runtime that reports this, with its own code.
 exit_code, [error], files = run_with("raise ImportError")
-assert (exit_code, files) == (2, ["c", "n"]) and "can't start" in error, (exit_code, error, files)
+assert (exit_code, files) == (2, GIVEN) and "can't start" in error, (exit_code, error, files)
 
 # The copy works when its reader does.
 outcome = run_with("")
-assert outcome == (1, [], ["c", "export", "n"]), outcome
+assert outcome == (1, [], ["contacts", "export", "notes"]), outcome

@@ -1,16 +1,9 @@
-#!/usr/bin/env python3
+#!/usr/bin/env -S python3 -B
 """Runs the built program, $PROGRAM, on slots whose updates were stopped at every byte."""
 
-import json
-import os
-import pathlib
 import random
-import subprocess
-import sys
 
-sys.dont_write_bytecode = True
-sys.path.insert(0, str(pathlib.Path(__file__).resolve().parent.parent / "legacy"))
-
+import harness
 from contact_store import CONTACTS_MAGIC, FIELD_SIZES, SLOT, Contact
 from interruptions import Desk
 
@@ -41,19 +34,15 @@ def could_be_saved(desk):
     return other.contacts.getvalue() == desk.contacts.getvalue()
 
 
-def export(name, desks):
+def report_on(desks):
     """Exports the desks' slots together. Returns the exit code and the slots that are reported."""
     slots = [desk.contacts.getvalue().removeprefix(CONTACTS_MAGIC) for desk in desks]
-    pathlib.Path("contacts").write_bytes(CONTACTS_MAGIC + b"".join(slots))
-    pathlib.Path("notes").write_bytes(Desk().notes.getvalue())
-    command = [os.environ["PROGRAM"], "contacts", "notes", "--out", name]
-    result = subprocess.run(command, capture_output=True, timeout=60)
-    assert result.returncode in (0, 1), result
+    result = harness.export((CONTACTS_MAGIC + b"".join(slots), Desk().notes.getvalue()))
+    assert result.exit_code in (0, 1), result
 
-    files = {file.stem: json.loads(file.read_bytes()) for file in pathlib.Path(name).iterdir()}
-    shown = [Contact(*(row[field] for field in FIELD_SIZES)) for row in files["contacts"]]
+    shown = [Contact(*(row[field] for field in FIELD_SIZES)) for row in result.json["contacts"]]
     assert shown == [desk.store.read(0) for desk in desks]
-    return result.returncode, files["audit"]["garbled_slots"]
+    return result.exit_code, result.json["audit"]["garbled_slots"]
 
 
 rng = random.Random(1)
@@ -62,6 +51,6 @@ desks = [interrupted_update(old, new, at) for old, new in updates for at in rang
 garbled = [slot for slot, desk in enumerate(desks) if not could_be_saved(desk)]
 assert garbled, "the updates have to reach real damage"
 
-exit_code, reported = export("all", desks)
+exit_code, reported = report_on(desks)
 assert (exit_code, reported) == (1, garbled), f"{len(reported)} of {len(garbled)} were reported"
-assert export("plausible", list(filter(could_be_saved, desks))) == (0, [])
+assert report_on(list(filter(could_be_saved, desks))) == (0, [])

@@ -1,4 +1,4 @@
-#!/usr/bin/env python3
+#!/usr/bin/env -S python3 -B
 """Checks that the built program, $PROGRAM, makes a replaced export as private as a new one."""
 
 import itertools
@@ -6,11 +6,10 @@ import os
 import pathlib
 import stat
 import struct
-import subprocess
-import sys
 import tempfile
 
-LEGACY = pathlib.Path(__file__).resolve().parent.parent / "legacy"
+import harness
+
 OWNER, USER, OWN_GROUP, GROUP, MASK, OTHERS = 1, 2, 4, 8, 16, 32
 NO_ID = 0xFFFFFFFF
 
@@ -25,12 +24,6 @@ DEFAULT_LISTS = {
         (OWNER, 7, NO_ID), (OWN_GROUP, 0, NO_ID), (GROUP, 7, 1234), (MASK, 7, NO_ID), (OTHERS, 5, NO_ID)
     ],
 }
-
-
-def export(out, *options):
-    command = [os.environ["PROGRAM"], "contacts", "notes", "--out", out, *options]
-    result = subprocess.run(command, capture_output=True, timeout=60, umask=0)
-    assert result.returncode == 1, result
 
 
 def access_to(path):
@@ -48,7 +41,8 @@ def check(desk, default_list, desk_mode, has_leftover):
         os.setxattr(desk, "system.posix_acl_default", struct.pack("<I", 2) + entries)
 
     out = desk / "export"
-    export(out)
+    result = harness.run(out)
+    assert result.returncode == 1, result
     assert out.stat().st_mode & 0o777 == 0o700
     when_new = access_in(out)
 
@@ -64,11 +58,12 @@ def check(desk, default_list, desk_mode, has_leftover):
     for mode in [0o700, 0o750, 0o705, 0o777]:
         for path in [out, *out.iterdir()]:
             path.chmod(mode)
-        export(out, "--replace")
+        result = harness.run(out, "--replace")
+        assert result.returncode == 1, result
         assert access_in(out) == when_new, f"{mode:o} became {access_to(out)[0]}"
 
 
-subprocess.run([sys.executable, "-B", LEGACY / "make_sample.py", "contacts", "notes"], check=True)
+harness.write_sample()
 for name, desk_mode, has_leftover in itertools.product(DEFAULT_LISTS, [0o755, 0o2775], [False, True]):
     try:
         with tempfile.TemporaryDirectory(dir=".") as desk:
