@@ -20,6 +20,8 @@ import ./report
 import ./restore
 import ./saving { save }
 import ./slots
+import ./summary
+import ./verdict
 
 // **What's saved is what the old reader confirmed,** in the two files that the command line names.
 claim before save(saved_options, export) {
@@ -67,10 +69,10 @@ fn run(options: Options) -> Outcome {
   // It reports only an export that it saved, and its verdict is about that export.
   claim if succeeds { save returned _ and result is :clean | :damage_found }
   claim if succeeds {
-    last report.has_damage returned found and found == (result is :damage_found)
+    last verdict.has_damage returned found and found == (result is :damage_found)
   }
 
-  claim before report.has_damage(audit, all_entries) {
+  claim before verdict.has_damage(audit, all_entries) {
     entries.are_entries_of(audit, all_entries)
       and any save(_, export) returned _ { starts_with_files_of(audit, all_entries, export) }
   }
@@ -90,23 +92,23 @@ fn run(options: Options) -> Outcome {
   all_entries = entries.list(audit)
   named = slots_to_restore(audit, options.restore)
   confirm_entries(contacts_file, notes_file, all_entries)
-  var files = report.files(audit, all_entries), summary = report.summary(audit, all_entries)
+  var files = report.files(audit, all_entries), printed = summary.of_audit(audit, all_entries)
   if options.repair {
     repaired = repair.make(contacts_file, audit, named)
     confirm_repair(audit, repaired)
     files.append(report.repair_files(audit, repaired))
-    summary.add("\n" + report.repair_summary(repaired.actions))
+    printed.add("\n" + summary.of_repair(repaired.actions))
   }
 
   save(options, files)
-  io.write_stdout(summary + "\n") catch e {
+  io.write_stdout(printed + "\n") catch e {
     fail Failure {
       outcome: :output_lost,
       message: "the export is saved, but its summary was lost: {e}",
     }
   }
 
-  if report.has_damage(audit, all_entries) { :damage_found } else { :clean }
+  if verdict.has_damage(audit, all_entries) { :damage_found } else { :clean }
 }
 
 fn main() -> u8 {
