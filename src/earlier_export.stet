@@ -1,9 +1,7 @@
 // Recognizes an earlier export, which is all that --replace may replace.
 import file_details
 import io
-
-const usual_names: List<Text> = ["contacts.json", "set-aside.json", "audit.json"]
-const repair_names: List<Text> = ["contacts.dat", "notes.dat", "repairs.json"]
+import ./export_files { Kind }
 
 pub type Found = nothing | export | something_else
 
@@ -32,9 +30,13 @@ fn is_export_listing(listing: [io.Entry]) -> Bool {
       and lists(listing, "audit.json")
       and every entry in listing { entry.stat.kind is :file and is_export_name(entry.name) })
 
-  usual_names.all(name => listing.any(entry => entry.name == name))
+  Kind.all.all(kind => not kind.is_in_every_export or has_file(listing, kind))
     and listing.all(entry => entry.stat.kind is :file)
-    and listing.all(entry => usual_names.has(entry.name) or repair_names.has(entry.name))
+    and listing.all(entry => Kind.all.any(kind => kind.file_name == entry.name))
+}
+
+fn has_file(listing: [io.Entry], kind: Kind) -> Bool {
+  listing.any(entry => entry.name == kind.file_name)
 }
 
 spec fn lists(listing: [io.Entry], name: Str) -> Bool {

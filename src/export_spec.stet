@@ -5,15 +5,15 @@ import ./audit { Audit }
 import ./blocks
 import ./comparison
 import ./entries { Entry }
+import ./export_files { ExportFile }
 import ./old_reader { OldReader }
 import ./options { Options }
 import ./repair { Repair }
-import ./report { File }
 import ./restore
 import ./slots
 
 // It's made from the two files that the options name, and the old reader has confirmed it.
-pub spec fn is_confirmed_export(options: Options, export: [File]) -> Bool {
+pub spec fn is_confirmed_export(options: Options, export: [ExportFile]) -> Bool {
   any comparison.check(contacts_file, notes_file, compared) returned _ {
     was_read(options.contacts, contacts_file)
       and was_read(options.notes, notes_file)
@@ -31,7 +31,7 @@ spec fn is_export_of(
   contacts_file: [u8],
   notes_file: [u8],
   all_entries: [Entry],
-  export: [File],
+  export: [ExportFile],
 ) -> Bool {
   any audit: Audit {
     slots.are_slots_in(contacts_file, audit.slots)
@@ -46,16 +46,16 @@ spec fn is_export_of(
   }
 }
 
-pub spec fn starts_with_files_of(audit: Audit, all_entries: [Entry], export: [File]) -> Bool {
-  export.size >= 3 and report.are_files_of(audit, all_entries, export[..3])
+pub spec fn starts_with_files_of(audit: Audit, all_entries: [Entry], export: [ExportFile]) -> Bool {
+  export.size >= 3 and export_files.are_usual_files_of(audit, all_entries, export[..3])
 }
 
 // **A repair restores only what the command line names,** and the old reader confirmed its pair.
-spec fn adds_repair(lists: [Text], contacts_file: [u8], audit: Audit, files: [File]) -> Bool {
+spec fn adds_repair(lists: [Text], contacts_file: [u8], audit: Audit, files: [ExportFile]) -> Bool {
   any repair.make(_, _, named) returned repaired {
     are_named_in(lists, named)
       and repair.is_repair_of(contacts_file, audit, named, repaired)
-      and report.are_repair_files_of(audit, repaired, files)
+      and export_files.are_repair_files_of(audit, repaired, files)
       and was_confirmed(audit, repaired)
   }
 }

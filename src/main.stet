@@ -11,12 +11,12 @@ import ./audit { Audit }
 import ./blocks
 import ./confirmation { confirm_entries, confirm_repair }
 import ./entries
+import ./export_files
 import ./export_spec { are_named_in, is_confirmed_export, starts_with_files_of }
 import ./given_files
 import ./options { Options }
 import ./outcome { Failure, Outcome }
 import ./repair
-import ./report
 import ./restore
 import ./saving { save }
 import ./slots
@@ -92,11 +92,12 @@ fn run(options: Options) -> Outcome {
   all_entries = entries.list(audit)
   named = slots_to_restore(audit, options.restore)
   confirm_entries(contacts_file, notes_file, all_entries)
-  var files = report.files(audit, all_entries), printed = summary.of_audit(audit, all_entries)
+  var files = export_files.usual_files(audit, all_entries)
+  var printed = summary.of_audit(audit, all_entries)
   if options.repair {
     repaired = repair.make(contacts_file, audit, named)
     confirm_repair(audit, repaired)
-    files.append(report.repair_files(audit, repaired))
+    files.append(export_files.repair_files(audit, repaired))
     printed.add("\n" + summary.of_repair(repaired.actions))
   }
 

@@ -3,18 +3,18 @@ import error
 import file_trees
 import io
 import system
+import ./export_files { ExportFile }
 import ./options { Options }
 import ./outcome { Failure }
 import ./partial_folder
 import ./replacement
-import ./report { File }
 
 type Attempt =
   | saved
   | perhaps_saved(reason: Text)  // the disk failed at a point where the export may be in place
   | not_saved(reason: Text)
 
-pub fn save(options: Options, files: [File]) {
+pub fn save(options: Options, files: [ExportFile]) {
   claim before file_trees.save_tree_with(path, _, _) { path == options.out.path() }
 
   // **A save is followed by a warning, unless a look at its partial folder then finds no file.**
@@ -31,7 +31,7 @@ pub fn save(options: Options, files: [File]) {
 }
 
 // It fails only if a replacement is refused.
-fn attempt_save(options: Options, files: [File]) -> Attempt {
+fn attempt_save(options: Options, files: [ExportFile]) -> Attempt {
   write_folder(options, files) catch e {
     return match e {
       Failure(refusal) => fail refusal
@@ -47,7 +47,7 @@ fn attempt_save(options: Options, files: [File]) -> Attempt {
   :saved
 }
 
-fn write_folder(options: Options, files: [File]) {
+fn write_folder(options: Options, files: [ExportFile]) {
   if options.replace { replacement.start_private() }
   tree_options = system.TreeOptions {
     max_total_bytes: Size.largest(),
@@ -58,7 +58,9 @@ fn write_folder(options: Options, files: [File]) {
     // Nothing is put in place unless this succeeds.
     claim if succeeds and options.replace { replacement.prepare_swap(options) returned _ }
 
-    for (name, contents) in files { tree.add_file(name, add => add(contents)) }
+    for file in files {
+      tree.add_file(file.kind.file_name, add => add(file.contents))
+    }
 
     // Other runs are locked out here, and it's the last chance to notice a file that someone added.
     if options.replace { replacement.prepare_swap(options) }
