@@ -4,7 +4,17 @@ import ./padding { unpadded }
 const magic = "CONTACT1"
 const header_size = 8
 const slot_size = 200
-const details_size = 189
+
+// Where each part of a slot starts. The name comes first, and each part ends where the next starts.
+const company_offset = 50
+const phone_offset = 100
+const email_offset = 125
+const first_block_offset = 189
+const note_size_offset = 193
+const checksum_offset = 195
+const status_offset = 199
+
+const details_size = first_block_offset
 
 // A deleted slot still holds a contact and a stale link to a note. Neither leaves this module.
 pub type Slot = live(Contact) | deleted | unreadable
@@ -27,22 +37,12 @@ pub fn parse(file: [u8]) -> List<Slot> {
   claim fails == not file.starts_with(magic)
   claim if succeeds { are_slots_in(file, result) }
 
-  // A slot is live or deleted exactly when its own status byte says so.
-  claim if succeeds {
-    every number, slot in result {
-      (slot is :deleted) == (status_in(file, number) == some('D'))
-        and (slot is :live(_)) == (status_in(file, number) == some('L'))
-    }
-  }
-
   if not file.starts_with(magic) { fail NotAContactsFile {} }
 
   List.filled_by((file.size - header_size).ceil_div(slot_size), number => {
     parse_slot(file[header_size + number * slot_size..].first_items(slot_size))
   })
 }
-
-spec fn status_in(file: [u8], slot: Int) -> u8? { file.get(8 + slot * 200 + 199) }
 
 // **Each slot is read from its own bytes.** The numbers in these spec functions come from the
 // format's description, and not from the constants above, so that a slip there is caught.
@@ -55,6 +55,7 @@ pub spec fn are_slots_in(file: [u8], slots: [Slot]) -> Bool {
     }
 }
 
+// A slot is live or deleted exactly when its own status byte says so.
 spec fn is_slot_in(bytes: [u8], slot: Slot) -> Bool {
   match slot {
     :live(contact) => bytes.get(199) == some('L') and is_contact_in(bytes, contact)
@@ -92,7 +93,7 @@ fn parse_slot(bytes: [u8]) -> Slot {
 
   if bytes.size < slot_size { return :unreadable }
 
-  match bytes[199] {
+  match bytes[status_offset] {
     'L' => :live(parse_contact(bytes))
     'D' => :deleted
     else => :unreadable
@@ -103,10 +104,10 @@ fn parse_contact(slot: [u8]) -> Contact {
   require slot.size == slot_size
   claim is_contact_in(slot, result)
 
-  name = parse_field(slot[..50])
-  company = parse_field(slot[50..100])
-  phone = parse_field(slot[100..125])
-  email = parse_field(slot[125..189])
+  name = parse_field(slot[..company_offset])
+  company = parse_field(slot[company_offset..phone_offset])
+  phone = parse_field(slot[phone_offset..email_offset])
+  email = parse_field(slot[email_offset..details_size])
   Contact {
     details: Details {
       name: name.text,
@@ -134,9 +135,9 @@ fn parse_note_link(slot: [u8]) -> NoteLink {
   require slot.size == slot_size
 
   NoteLink {
-    first_block: slot.le32(189) else never,
-    size: slot.le16(193) else never,
-    checksum: slot.le32(195) else never,
+    first_block: slot.le32(first_block_offset) else never,
+    size: slot.le16(note_size_offset) else never,
+    checksum: slot.le32(checksum_offset) else never,
   }
 }
 
@@ -208,7 +209,7 @@ fn live_slot(details: [u8], note: NoteLink) -> List<u8> {
 fn deleted_slot() -> List<u8> {
   claim is_wiped_slot(result)
 
-  var bytes = List.filled(slot_size - 1, u8(0))
+  var bytes = List.filled(status_offset, u8(0))
   bytes.push('D')
   bytes
 }
