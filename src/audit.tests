@@ -1,4 +1,4 @@
-import ./samples { audit_of, block_bytes, full, last, live, no_block, slot_bytes }
+import ./samples { audit_of, block_bytes, end_mark, full, last, live, slot_bytes }
 
 test "blocks are used, free, orphaned or disputed" {
   audit = audit_of([live(0, "a"), live(3, "d"), live(3, "d")], 1, [
@@ -17,7 +17,7 @@ test "a block that's both in a note and on the free list is disputed" {
 }
 
 test "chains that merge are disputed from where they meet" {
-  audit = audit_of([live(0, full + "a"), live(1, full + "a")], no_block, [
+  audit = audit_of([live(0, full + "a"), live(1, full + "a")], end_mark, [
     block_bytes(2, full),
     block_bytes(2, full),
     last("a"),
@@ -28,7 +28,7 @@ test "chains that merge are disputed from where they meet" {
 
 test "a deleted or unreadable slot claims nothing" {
   stale = slot_bytes(each('D', '?'), "Bob", 0, full + "b")
-  audit = audit_of([live(0, "a"), stale], no_block, [block_bytes(1, "a"), last("b")])
+  audit = audit_of([live(0, "a"), stale], end_mark, [block_bytes(1, "a"), last("b")])
   expect audit.classes == [:used, :orphaned]
 }
 
@@ -42,4 +42,4 @@ test "a chain that loops doesn't dispute with itself" {
   expect audit.free_list.ending == :loops
 }
 
-expect audit_of([], no_block, []).classes == []
+expect audit_of([], end_mark, []).classes == []

@@ -6,13 +6,17 @@ const magic = "NOTEBLK1"
 const header_size = 12
 const block_size = 128
 const text_offset = 6
-const no_block = 0xffff_ffff
+const end_mark = 0xffff_ffff  // the link that ends a chain
 pub const capacity = 122
 
 pub data NotesFile { first_free: u32, blocks: List<Block> }
 
+pub type Next =
+  | link(u32)  // a block's number, or the end mark
+  | cut_off    // the file ends inside the block's first six bytes
+
 pub data Block {
-  next: u32?,  // none if the file ends inside the block's first six bytes
+  next: Next,
   text: List<u8>,
   leftover: List<u8> = [],  // older text beyond the block's size, which a save didn't get to wipe
 }
@@ -57,11 +61,11 @@ pub spec fn are_notes_in(file: [u8], notes: NotesFile) -> Bool {
 
 spec fn is_block_in(bytes: [u8], block: Block) -> Bool {
   if bytes.size < 6 {
-    return block.next is none and block.text.is_empty() and block.leftover.is_empty()
+    return block.next is :cut_off and block.text.is_empty() and block.leftover.is_empty()
   }
 
   text_end = min(6 + little_endian(bytes[4..6]), bytes.size)
-  block.next is some(next)
+  block.next is :link(next)
     and next == little_endian(bytes[0..4])
     and block.text == bytes[6..text_end]
     and block.leftover == padding.unpadded(bytes[text_end..])
@@ -71,10 +75,14 @@ fn parse_block(bytes: [u8]) -> Block {
   claim is_block_in(bytes, result)
 
   (some(next), some(size)) = (bytes.le32(0), bytes.le16(4))
-    else return Block { next: none, text: [] }
+    else return Block { next: :cut_off, text: [] }
 
   text = bytes[text_offset..].first_items(size)
-  Block { next, text: copy text, leftover: copy padding.strip(bytes[text_offset + text.size..]) }
+  Block {
+    next: :link(next),
+    text: copy text,
+    leftover: copy padding.strip(bytes[text_offset + text.size..]),
+  }
 }
 
 // Returns the blocks that the links from `first` lead through, each once, and at most `limit`.
@@ -89,13 +97,14 @@ pub fn follow(blocks: [Block], first: u32, limit: Size) -> Chain {
     invariant every number: Size { seen.has(number) == chain.has(number) }
     decreases limit - chain.size
 
-    if link == no_block { return Chain { blocks: chain, ending: :end_mark } }
+    if link == end_mark { return Chain { blocks: chain, ending: :end_mark } }
     if link >= blocks.size { return Chain { blocks: chain, ending: :missing_block } }
     if seen.has(link) { return Chain { blocks: chain, ending: :loops } }
     if chain.size == limit { return Chain { blocks: chain, ending: :at_limit } }
     seen.add(link)
     chain.push(link)
-    link = blocks[link].next else return Chain { blocks: chain, ending: :missing_block }
+    :link(next) = blocks[link].next else return Chain { blocks: chain, ending: :missing_block }
+    link = next
   }
 }
 
@@ -130,7 +139,7 @@ spec fn link_after(blocks: [Block], first: u32, path: [Size]) -> u32? {
 }
 
 spec fn link_from(blocks: [Block], number: Int) -> u32? {
-  if 0 <= number < blocks.size { blocks[number].next } else { none }
+  if 0 <= number < blocks.size and blocks[number].next is :link(link) { link } else { none }
 }
 
 // Joins bytes and not text, since a character may be split between two blocks.
@@ -147,21 +156,24 @@ pub spec fn text_of(blocks: [Block], numbers: [Size]) -> [u8] {
 
 // Puts a note in new blocks, as the old module does when none is free. Returns the link to them.
 pub fn add_note(edit blocks: List<Block>, note: [u8]) -> u32 {
-  require blocks.size + note.size.ceil_div(capacity) < no_block  // Links have 32 bits.
+  require blocks.size + note.size.ceil_div(capacity) < end_mark  // Links have 32 bits.
   claim blocks.size == old blocks.size + needed_for(note.size)
   claim blocks[..old blocks.size] == old blocks
   claim note.is_empty() or result == old blocks.size
   claim holds_note(blocks, result, note)
-  claim every block in blocks[old blocks.size..] { block.leftover.is_empty() }
+  claim every block in blocks[old blocks.size..] { is_writable(block) }
 
   first = blocks.size
   count = note.size.ceil_div(capacity)
   for step in 0..count {
-    next = if step + 1 < count { u32(first + step + 1) } else { no_block }
-    blocks.push(Block { next, text: copy note[step * capacity..].first_items(capacity) })
+    next = if step + 1 < count { u32(first + step + 1) } else { end_mark }
+    blocks.push(Block {
+      next: :link(next),
+      text: copy note[step * capacity..].first_items(capacity),
+    })
   }
 
-  if count > 0 { u32(first) } else { no_block }
+  if count > 0 { u32(first) } else { end_mark }
 }
 
 pub spec fn needed_for(note_size: Int) -> Int { (note_size + 121) / 122 }
@@ -179,7 +191,7 @@ spec fn holds_part(block: Block, first: Int, note: [u8], step: Int) -> Bool {
   start = step * 122
   0 <= start < note.size
     and block.text == note[start..min(start + 122, note.size)]
-    and block.next is some(next)
+    and block.next is :link(next)
     and next == if start + 122 < note.size { first + step + 1 } else { 0xffff_ffff }
 }
 
@@ -208,14 +220,19 @@ proof fn path_is_consecutive(blocks: [Block], first: u32, note: [u8], path: [Siz
 
 // Returns a file with these blocks and an empty free list.
 pub fn encode(blocks: [Block]) -> List<u8> {
-  proved require every block in blocks { block.leftover.is_empty() }
+  proved require every block in blocks { is_writable(block) }
   claim is_encoding_of(blocks, result)
 
   var file = copy magic.bytes
-  file.put_le32(no_block)
+  file.put_le32(end_mark)
   for block in blocks { file.extend(encode_block(block)) }
 
   file
+}
+
+// Only a block that was read can be cut off or have a leftover, and those are never written.
+pub spec fn is_writable(block: Block) -> Bool {
+  block.next is :link(_) and block.leftover.is_empty()
 }
 
 pub spec fn is_encoding_of(blocks: [Block], file: [u8]) -> Bool {
@@ -234,11 +251,12 @@ pub proof fn file_reads_back(blocks: [Block], file: [u8], notes: NotesFile) {
 
 fn encode_block(block: Block) -> List<u8> {
   require block.text.size <= capacity
-  proved require block.leftover.is_empty()
+  proved require is_writable(block)
   claim result.size == 128 and is_block_in(result, block)
 
+  :link(next) = block.next else never
   var bytes = List<u8>()
-  bytes.put_le32(block.next else panic("only a block that was read can lack a link"))
+  bytes.put_le32(next)
   bytes.put_le16(u16(block.text.size))
   bytes.extend(block.text)
   bytes.grow_to(block_size, 0)

@@ -3,7 +3,7 @@ import ./audit
 import ./blocks
 import ./repair
 import ./samples {
-  audit_of, block_bytes, contacts_file, last, live, missing_block, no_block, notes_file, slot_bytes,
+  audit_of, block_bytes, contacts_file, end_mark, last, live, missing_block, notes_file, slot_bytes,
 }
 import ./slots
 
@@ -12,8 +12,8 @@ const note = "\u{feff}Zoë\r\n\0 "
 // Ann's note is undamaged, and Bob's, in the slot before hers, is cut short.
 fn check_sample() {
   slot_list = [slot_bytes('L', "Bob", missing_block, "lost"), live(0, note)]
-  all_entries = entries.list(audit_of(slot_list, no_block, [last(note)]))
-  check(contacts_file(slot_list), notes_file(no_block, [last(note)]), all_entries)
+  all_entries = entries.list(audit_of(slot_list, end_mark, [last(note)]))
+  check(contacts_file(slot_list), notes_file(end_mark, [last(note)]), all_entries)
 }
 
 test "the real old reader agrees, and is asked only about undamaged entries" {
@@ -39,16 +39,16 @@ test "any difference from the old reader is a mismatch" {
 }
 
 test "the old reader finds nobody in a deleted slot" {
-  contacts = contacts_file([slot_bytes('D', "Ann", no_block, "")])
-  expect OldReader.read(contacts, notes_file(no_block, []), [0, 1]) == [none, none]
+  contacts = contacts_file([slot_bytes('D', "Ann", end_mark, "")])
+  expect OldReader.read(contacts, notes_file(end_mark, []), [0, 1]) == [none, none]
 }
 
 // Only Ann, in slot 1, is intended to be live.
 fn check_exactly_with(statuses: [u8]) {
-  slot_list = statuses.map(status => slot_bytes(status, "Ann", no_block, ""))
+  slot_list = statuses.map(status => slot_bytes(status, "Ann", end_mark, ""))
   details = slots.Details { name: "Ann", company: "", phone: "", email: "" }
   intended = [Entry { slot: 1, details, note: :undamaged("") }]
-  check_exactly(contacts_file(slot_list), notes_file(no_block, []), intended)
+  check_exactly(contacts_file(slot_list), notes_file(end_mark, []), intended)
 }
 
 test "an exact check finds a contact that's missing, or that shouldn't be there" {
@@ -86,8 +86,8 @@ test "both readers show every kind of broken character alike" {
     names = names.flat_map(name => followers.map(byte => name + [byte]))
   }
 
-  contacts = contacts_file(names.map(name => slot_bytes('L', name, no_block, "")))
-  expect check_files(contacts, notes_file(no_block, [])).size == 13 * 9 * 9 * 9
+  contacts = contacts_file(names.map(name => slot_bytes('L', name, end_mark, "")))
+  expect check_files(contacts, notes_file(end_mark, [])).size == 13 * 9 * 9 * 9
 }
 
 type Position = Int where 0 <= it < 600

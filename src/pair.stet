@@ -89,7 +89,7 @@ fn store(edit all_blocks: List<Block>, note: Str) -> NoteLink {
 spec fn is_layout(all_blocks: [Block], links: [NoteLink?], notes: [Text?]) -> Bool {
   links.size == notes.size
     and (every number, link in links { leads_to(all_blocks, link, notes[number]) })
-    and (every block in all_blocks { block.leftover.is_empty() })
+    and (every block in all_blocks { blocks.is_writable(block) })
     and every block in 0..all_blocks.size { links.count(link => covers(link, block)) == 1 }
 }
 

@@ -1,5 +1,5 @@
 import ./samples {
-  block_bytes, contacts_file, full, last, live, missing_block, no_block, notes_file, padded,
+  block_bytes, contacts_file, end_mark, full, last, live, missing_block, notes_file, padded,
   slot_bytes,
 }
 
@@ -7,8 +7,8 @@ test "notes are stored in slot order, in as few blocks as they need" {
   long = "x".repeat(121) + "€"
   given = contacts_file(List.filled(4, live(missing_block, "stale")))
   expect write(given, [full, "", long, "a"]) == Pair {
-    contacts_file: contacts_file([live(0, full), live(no_block, ""), live(1, long), live(3, "a")]),
-    notes_file: notes_file(no_block, [
+    contacts_file: contacts_file([live(0, full), live(end_mark, ""), live(1, long), live(3, "a")]),
+    notes_file: notes_file(end_mark, [
       last(full),
       block_bytes(2, long.bytes[..122]),
       last(long.bytes[122..]),
@@ -31,4 +31,4 @@ test "a slot with no note is wiped, even one that the file ends inside" {
 }
 
 expect write("CONTACT1", [])
-  == Pair { contacts_file: contacts_file([]), notes_file: notes_file(no_block, []) }
+  == Pair { contacts_file: contacts_file([]), notes_file: notes_file(end_mark, []) }

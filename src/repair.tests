@@ -1,5 +1,5 @@
 import ./samples {
-  audit_of, block_bytes, contacts_file, full, last, live, missing_block, no_block, notes_file,
+  audit_of, block_bytes, contacts_file, end_mark, full, last, live, missing_block, notes_file,
   padded, slot_bytes,
 }
 
@@ -22,15 +22,15 @@ test "each kind of slot has its action" {
     padded("Dee", 199),
   ]
 
-  repair = repair_of(slot_list, no_block, [last("b"), last("a")])
+  repair = repair_of(slot_list, end_mark, [last("b"), last("a")])
   expect repair.actions == [:kept("a"), :kept(""), :removed(false), :wiped, :cleared, :cleared]
   expect repair.pair.notes_file
-    == notes_file(no_block, [last("a"), last("[Note removed by repair]")])
+    == notes_file(end_mark, [last("a"), last("[Note removed by repair]")])
 }
 
 test "a disputed note is restorable only for a slot whose size and checksum it fits" {
   slot_list = [live(0, "Ann's"), live(0, "Bob's"), live(0, "Ann"), live(0, "Ann's too")]
-  expect repair_of(slot_list, no_block, [last("Ann's")]).actions
+  expect repair_of(slot_list, end_mark, [last("Ann's")]).actions
     == [:removed(true), :removed(false), :removed(false), :removed(false)]
 }
 
@@ -44,8 +44,8 @@ test "disputed bytes that aren't text aren't restorable, even if the checksum fi
 }
 
 test "only the named slots are restored, each in blocks of its own" {
-  repair = repair_of(List.filled(3, live(0, "a")), no_block, [last("a")], named: [2, 0])
+  repair = repair_of(List.filled(3, live(0, "a")), end_mark, [last("a")], named: [2, 0])
   expect repair.actions == [:restored("a"), :removed(true), :restored("a")]
   expect repair.pair.notes_file
-    == notes_file(no_block, [last("a"), last("[Note removed by repair]"), last("a")])
+    == notes_file(end_mark, [last("a"), last("[Note removed by repair]"), last("a")])
 }

@@ -1,4 +1,4 @@
-import ./samples { audit_of, last, live, missing_block, no_block, slot_bytes }
+import ./samples { audit_of, end_mark, last, live, missing_block, slot_bytes }
 
 // Only slots 1 and 2 have restorable notes.
 fn named_in(list: Str) -> Set<Size> {
@@ -10,10 +10,10 @@ fn named_in(list: Str) -> Set<Size> {
     live(missing_block, "lost"),
     slot_bytes('D', "Bob", 1, "fits"),
     slot_bytes('?', "Cy", 1, "fits"),
-    live(no_block, ""),
+    live(end_mark, ""),
   ]
 
-  named_slots(audit_of(slot_list, no_block, [last("undamaged"), last("fits")]), list)
+  named_slots(audit_of(slot_list, end_mark, [last("undamaged"), last("fits")]), list)
 }
 
 test "a list is decimal numbers with single commas between them" {

@@ -4,7 +4,7 @@ import ./audit { Audit }
 import ./blocks
 import ./slots
 
-pub const no_block: u32 = 0xffff_ffff
+pub const end_mark: u32 = 0xffff_ffff
 pub const missing_block: u32 = 99  // a link to a block that no sample has
 pub const full = "x".repeat(122)   // the text of a full block
 
@@ -56,4 +56,4 @@ pub fn audit_of(slot_list: [List<u8>], first_free: u32, block_list: [List<u8>]) 
 
 pub fn live(first_block: u32, note: [u8]) -> List<u8> { slot_bytes('L', "Ann", first_block, note) }
 
-pub fn last(text: [u8]) -> List<u8> { block_bytes(no_block, text) }
+pub fn last(text: [u8]) -> List<u8> { block_bytes(end_mark, text) }

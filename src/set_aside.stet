@@ -56,7 +56,7 @@ spec fn has_same_label(audit: Audit, block: Size, other: Size) -> Bool {
 spec fn leads_to(audit: Audit, number: Size, next: Size) -> Bool {
   audit.notes.blocks.get(number) is some(block)
     and block.text.size >= 122
-    and block.next is some(link)
+    and block.next is :link(link)
     and link == next
 }
 
@@ -89,7 +89,7 @@ fn continuation(audit: Audit, number: Size) -> Size? {
   }
 
   block = audit.notes.blocks[number]
-  next = try block.next
+  :link(next) = block.next else return none
   if block.text.size < blocks.capacity or next >= audit.classes.size { return none }
   if audit.classes[next] != audit.classes[number] { return none }
   if audit.claimants[next] != audit.claimants[number] { return none }

@@ -1,4 +1,4 @@
-import ./samples { audit_of, block_bytes, full, last, live, no_block }
+import ./samples { audit_of, block_bytes, end_mark, full, last, live }
 
 fn pieces_of(slot_list: [List<u8>], first_free: u32, block_list: [List<u8>]) -> List<List<Size>> {
   audit = audit_of(slot_list, first_free, block_list)
@@ -10,12 +10,12 @@ test "exported and free text isn't set aside" {
 }
 
 test "an orphaned note is one piece, in the order of its links" {
-  expect pieces_of([], no_block, [last("end"), block_bytes(0, full), block_bytes(1, full)])
+  expect pieces_of([], end_mark, [last("end"), block_bytes(0, full), block_bytes(1, full)])
     == [[2, 1, 0]]
 }
 
 test "a piece ends at a block that isn't full" {
-  expect pieces_of([], no_block, [block_bytes(1, "one note"), last("another")]) == [[0], [1]]
+  expect pieces_of([], end_mark, [block_bytes(1, "one note"), last("another")]) == [[0], [1]]
 }
 
 test "orphaned text stops where it runs into a note or the free list" {
@@ -24,17 +24,17 @@ test "orphaned text stops where it runs into a note or the free list" {
 }
 
 test "orphaned chains that loop or merge give each block once" {
-  expect pieces_of([], no_block, [block_bytes(1, full), block_bytes(0, full)]) == [[0, 1]]
-  expect pieces_of([], no_block, [block_bytes(2, full), block_bytes(2, full), last("a")])
+  expect pieces_of([], end_mark, [block_bytes(1, full), block_bytes(0, full)]) == [[0, 1]]
+  expect pieces_of([], end_mark, [block_bytes(2, full), block_bytes(2, full), last("a")])
     == [[0, 2], [1]]
 }
 
 test "crossed notes are split where their claimants change" {
   slot_list = [live(0, full + full + "a"), live(1, full + "a"), live(2, "a")]
   block_list = [block_bytes(1, full), block_bytes(2, full), last("a")]
-  expect pieces_of(slot_list, no_block, block_list) == [[0], [1], [2]]
+  expect pieces_of(slot_list, end_mark, block_list) == [[0], [1], [2]]
 }
 
 test "what's left of a note that was cut short is set aside" {
-  expect pieces_of([live(0, full + "a")], no_block, [block_bytes(1, full)]) == [[0]]
+  expect pieces_of([live(0, full + "a")], end_mark, [block_bytes(1, full)]) == [[0]]
 }

@@ -2,7 +2,7 @@
 import server/scenarios { CommandResult, read_file, run_command }
 import /src/main { with_files }
 import /src/samples {
-  block_bytes, contacts_file, last, live, no_block, notes_file, padded, slot_bytes,
+  block_bytes, contacts_file, end_mark, last, live, notes_file, padded, slot_bytes,
 }
 import ./helpers { command, printed }
 import ./sample_pairs { restore_both_command, with_every_damage, with_sound_files }
@@ -96,7 +96,7 @@ test "text beyond a block's size is set aside too" with scenarios {
   note = "Owes 4,000 for March"
   var block = last(note)
   block[4] = 4
-  with_files(contacts_file([live(0, note)]), notes_file(no_block, [block]), () => {
+  with_files(contacts_file([live(0, note)]), notes_file(end_mark, [block]), () => {
     expect run_command(command).exit_code == 1
     piece = `{"class":"used","claimed_by":[0],"blocks":[0],"text":"Owes",`
       + `"leftover":" 4,000 for March"}`
@@ -108,7 +108,7 @@ test "text beyond a block's size is set aside too" with scenarios {
 test "a block's size may fall inside a character of its older text" with scenarios {
   var block = last("Zoë!")
   block[4] = 3
-  with_files(contacts_file([]), notes_file(no_block, [block]), () => {
+  with_files(contacts_file([]), notes_file(end_mark, [block]), () => {
     expect run_command(command).exit_code == 1
     piece = `{"class":"orphaned","claimed_by":[],"blocks":[0],"text":"Zo�","hex":"5a6fc3",`
       + `"leftover":"�!","leftover_hex":"ab21"}`
@@ -124,7 +124,7 @@ test "a contact with garbled details is exported, but not called clean" with sce
     (concat(["Mü".bytes[..2], "ams"]), "M\u{fffd}ams"),
   )
 
-  with_files(contacts_file([slot_bytes('L', name, no_block, "")]), notes_file(no_block, []), () => {
+  with_files(contacts_file([slot_bytes('L', name, end_mark, "")]), notes_file(end_mark, []), () => {
     result = run_command(command)
     expect result.exit_code == 1
     expect result.stdout.starts_with("Contacts:  1 exported (1 garbled), 0 deleted, 0 unreadable\n")
@@ -135,13 +135,13 @@ test "a contact with garbled details is exported, but not called clean" with sce
 
 test "each kind of damage is enough for exit code 1" with scenarios {
   (contacts, notes, line) = each(
-    (contacts_file([padded("A", 9)]), notes_file(no_block, []), "0 deleted, 1 unreadable"),
+    (contacts_file([padded("A", 9)]), notes_file(end_mark, []), "0 deleted, 1 unreadable"),
     (
       contacts_file([live(0, "a")]),
-      notes_file(no_block, []),
+      notes_file(end_mark, []),
       "0 match the old reader's, 1 withheld",
     ),
-    (contacts_file([]), notes_file(no_block, [last("a")]), "1 orphaned"),
+    (contacts_file([]), notes_file(end_mark, [last("a")]), "1 orphaned"),
     (contacts_file([]), notes_file(0, [block_bytes(0, "")]), "Free list: loops"),
     (contacts_file([]), notes_file(0, []), "Free list: leads to a block that doesn't exist"),
   )

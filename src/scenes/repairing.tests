@@ -3,7 +3,7 @@ import server/scenarios { CommandResult, read_file, read_file_bytes, run_command
 import /src/main { with_files }
 import /src/old_reader { OldEntry, OldReader }
 import /src/samples {
-  block_bytes, contacts_file, last, live, missing_block, no_block, notes_file, padded, slot_bytes,
+  block_bytes, contacts_file, end_mark, last, live, missing_block, notes_file, padded, slot_bytes,
 }
 import ./helpers { command, has_saved_nothing, printed, repair_command, repair_files, usual_files }
 import ./sample_pairs {
@@ -20,7 +20,7 @@ test "a repair adds a sound pair, and a list of what to follow up" with scenario
     wiped,
     slot_bytes('L', "Cy Tanaka", 2, notice),
     wiped,
-    slot_bytes('L', "Flo Marsh", no_block, ""),
+    slot_bytes('L', "Flo Marsh", end_mark, ""),
   ])
 
   rows = [
@@ -38,7 +38,7 @@ test "a repair adds a sound pair, and a list of what to follow up" with scenario
     expect read_file("export/repairs.json") == "[\n{rows.join(",\n")}\n]\n"
     expect read_file_bytes("export/contacts.dat") == contacts
     expect read_file_bytes("export/notes.dat")
-      == notes_file(no_block, [last(short_note), last(notice), last(notice)])
+      == notes_file(end_mark, [last(short_note), last(notice), last(notice)])
 
     expect run_command("export/contacts.dat export/notes.dat --out again") == printed(0, [
       "Contacts:  4 exported, 2 deleted, 0 unreadable",
