@@ -29,8 +29,8 @@
   reported by number, and is neither exported nor set aside, since it may have been deleted.
 - A block that the file ends inside still counts, with as much of its text as is there. With only one
   to five bytes it has no link, so a free list that reaches it "leads to a block that doesn't exist".
-- Garbled details are exported as the old reader shows them, with U+FFFD for a broken character, and
-  the contact keeps its note.
+- A detail is garbled if it has a broken character or a zero byte inside it. It's exported as the old
+  reader shows it, with U+FFFD for a broken character, and the contact keeps its note.
 - The summary counts an empty note as one that matches, and garbled contacts only if there are any.
 
 ### Text that's set aside
@@ -52,6 +52,8 @@
 
 - Each note is judged by the given files alone. So restoring one note never frees another, and the
   notice that an earlier repair left is an ordinary note, which counts as kept.
+- A repaired pair has its notes in slot order, each in blocks of its own, and an empty free list. A
+  row's `blocks` in `repairs.json` are the contact's chain in the given files, in order.
 - A number in `--restore` may have leading zeros, which a message leaves out. However large it is,
   it's a slot that's beyond the file, and not a malformed list. An empty list is malformed, and
   several lists are joined.
@@ -61,13 +63,22 @@
 - Refusals come in this order: the command line, the given files and `--restore` (exit code 2), the
   old reader's verdict (3), something in the way at `--out` (4), and last a given file in the earlier
   export (2).
+- An earlier export's files must all be ordinary ones, but their contents aren't checked. An empty
+  folder or a symbolic link isn't an earlier export.
+- An earlier export is left as it was, with exit code 4, if it's another user's, is read-only, is
+  shared with another group, is the working folder, or is named as `export/.`.
+- After a failure that ends "it may or may not have been done", `--out` has either the earlier export
+  or the new one.
 - A given file is in a folder that the run would remove even if it's named through a symbolic link. A
   hard link elsewhere isn't, since it outlasts the folder.
 - A given file is also refused if it's in a partial folder of the same name in another place, or in
   one that's named by a hash, as earlier versions made for a very long `--out`.
+- Files stay in the partial folder if it has been copied or opened up to others, if an export was put
+  back by hand while `--out` was missing, or if the disk fails to remove them.
 - The warning about the partial folder is for anything in it but folders, even an empty file or a link.
   It's also given if that folder can't be examined, if the summary is then lost, and before a
   failure that says the save "may or may not have been done". Other failures don't give it.
-- A replaced folder keeps a set-group-ID bit that it inherits, as a new one does.
-- On a disk that ignores modes, replacing an earlier export is refused with exit code 4. A new export
-  is still saved there, with or without `--replace`, and with a warning.
+- A replaced folder has mode 700, whatever default access list the folder above has. It keeps a
+  set-group-ID bit that it inherits, as a new one does.
+- On a disk that ignores modes, only replacing an earlier export is refused, with exit code 4. A new
+  export is saved there, with or without `--replace`, and with a warning.
