@@ -134,14 +134,16 @@ size and checksum would pass for a note.
   saved size and checksum. It's then exactly that text. Otherwise `note_damage` is right.
 - No text is lost: `set-aside.json` has each block that's neither free nor in an exported note, once,
   with all its text and the right labels. It has no other block.
-- An export is made from the two files that you name, and only after the old reader has agreed. It's
-  judged clean only if it has no damage of any of these kinds.
+- An export is made from the two files that you name, and only after the old reader has agreed.
+- An export is judged clean only if no slot is unreadable or garbled, no note is withheld, the free
+  list ends properly, and every block is free or in an exported note.
 - A repaired pair has only used blocks, and no withheld note or unreadable slot. It has the same
   contacts, with their details and undamaged notes unchanged, and deleted slots are wiped.
 - A note is restored exactly when you name its slot and it's restorable. Any other withheld note
   becomes the notice, and `repairs.json` lists just the slots that were removed, restored or cleared.
-- The program writes only the export, and never changes a mode to give others access. Nothing is
-  replaced without `--replace`, and then only if the run has just found an earlier export there.
+- The program saves only a folder at `--out`, and never changes a mode to give others access.
+- Nothing is replaced without `--replace`. With it, the run goes on only if it finds nothing or an
+  earlier export at `--out`. Anything that's saved there after that look isn't protected.
 - A save that succeeds is followed by a line on standard error, unless the run has looked in the
   partial folder and found no file.
 
